@@ -1,0 +1,37 @@
+// The command line: reads the writing, and prints what's made of it.
+import cli
+import io
+import system
+import ./writing { Writing }
+
+// Breeds a layout for a sixteen-key keyboard that suits your writing.
+data Options {
+  file: cli.FileOrDash,  // your writing, or - for standard input
+}
+
+Options is cli.Cli { file as "FILE" }
+
+table Unusable | message: Str {
+  not_utf8     | "the writing isn't UTF-8 text"
+  no_letters   | "the writing has no letters from a to z"
+}
+
+fn read_writing(file: cli.FileOrDash) -> Writing {
+  bytes = io.reader_or_stdin(file.path()).read_all()
+  writing = Writing(bytes.utf8() else fail Unusable.not_utf8)
+  if writing.letter_count() == 0 { fail Unusable.no_letters }
+  writing
+}
+
+fn main() -> u8 {
+  options = cli.read<Options>("keybreed") catch e { return cli.report(e) }
+  writing = read_writing(options.file) catch e {
+    return match e {
+      Unusable(problem) => io.report(1, "keybreed: {system.unquoted_line(problem.message)}")
+      io.Error(error) => io.report(2, "keybreed: {error}")
+    }
+  }
+
+  Console.print("Read {writing.letter_count().with_commas()} letters.")
+  0
+}

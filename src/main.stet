@@ -2,6 +2,8 @@
 import cli
 import io
 import system
+import ./drawing
+import ./layout { Layout }
 import ./writing { Writing }
 
 // Breeds a layout for a sixteen-key keyboard that suits your writing.
@@ -33,5 +35,6 @@ fn main() -> u8 {
   }
 
   Console.print("Read {writing.letter_count().with_commas()} letters.")
+  Console.print(drawing.draw(Layout.alphabetical()))
   0
 }

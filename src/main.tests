@@ -9,7 +9,8 @@ fn with_tool(scene: fn()) {
 
 test "the writing comes from a file or standard input" with scenarios {
   with_tool(() => {
-    expect run_command("in") == CommandResult { stdout: "Read 35 letters.\n" }
+    keys = drawing.draw(Layout.alphabetical())
+    expect run_command("in") == CommandResult { stdout: "Read 35 letters.\n{keys}\n" }
     expect run_command("-", input: pangram) == run_command("in")
   })
 }

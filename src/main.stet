@@ -2,6 +2,7 @@
 import cli
 import io
 import system
+import ./comfort
 import ./drawing
 import ./layout { Layout }
 import ./writing { Writing }
@@ -36,5 +37,6 @@ fn main() -> u8 {
 
   Console.print("Read {writing.letter_count().with_commas()} letters.")
   Console.print(drawing.draw(Layout.alphabetical()))
+  Console.print("It scores {comfort.plain_score(Layout.alphabetical(), writing.symbols)}.")
   0
 }

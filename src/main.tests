@@ -9,8 +9,10 @@ fn with_tool(scene: fn()) {
 
 test "the writing comes from a file or standard input" with scenarios {
   with_tool(() => {
+    score = comfort.plain_score(Layout.alphabetical(), Writing(pangram).symbols)
     keys = drawing.draw(Layout.alphabetical())
-    expect run_command("in") == CommandResult { stdout: "Read 35 letters.\n{keys}\n" }
+    expect run_command("in")
+      == CommandResult { stdout: "Read 35 letters.\n{keys}\nIt scores {score}.\n" }
     expect run_command("-", input: pangram) == run_command("in")
   })
 }

@@ -2,9 +2,9 @@
 import cli
 import io
 import system
-import ./comfort
 import ./drawing
 import ./layout { Layout }
+import ./score { score }
 import ./writing { Writing }
 
 // Breeds a layout for a sixteen-key keyboard that suits your writing.
@@ -37,6 +37,6 @@ fn main() -> u8 {
 
   Console.print("Read {writing.letter_count().with_commas()} letters.")
   Console.print(drawing.draw(Layout.alphabetical()))
-  Console.print("It scores {comfort.plain_score(Layout.alphabetical(), writing.symbols)}.")
+  Console.print("It scores {score(Layout.alphabetical(), writing)}.")
   0
 }

@@ -9,10 +9,10 @@ fn with_tool(scene: fn()) {
 
 test "the writing comes from a file or standard input" with scenarios {
   with_tool(() => {
-    score = comfort.plain_score(Layout.alphabetical(), Writing(pangram).symbols)
+    total = score(Layout.alphabetical(), Writing(pangram))
     keys = drawing.draw(Layout.alphabetical())
     expect run_command("in")
-      == CommandResult { stdout: "Read 35 letters.\n{keys}\nIt scores {score}.\n" }
+      == CommandResult { stdout: "Read 35 letters.\n{keys}\nIt scores {total}.\n" }
     expect run_command("-", input: pangram) == run_command("in")
   })
 }

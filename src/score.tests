@@ -1,0 +1,86 @@
+import random
+
+// Counts from the rules in README.md, and shares no table or helper with the program.
+fn model_score(layout: Layout, symbols: [Symbol]) -> Int {
+  var total = 0, last: (Int, Int)? = none
+  for symbol in symbols {
+    stroke = layout.symbols.find(symbol) else panic("every symbol is on a key")
+    (row, finger, is_held) = (stroke / 8, stroke % 8 / 2, stroke % 2 == 1)
+    total += [2, 0, 1, 3][row] + [0, 0, 1, 2][finger] + if is_held { 4 } else { 0 }
+    if last is some((last_row, last_finger)) {
+      total += [0, 1, 4, 8][(row - last_row).abs()]
+      if finger > last_finger { total += 1 }
+      if finger == last_finger {
+        total += if row == last_row { 2 } else { 8 }
+      }
+    }
+
+    last = (row, finger)
+  }
+
+  total
+}
+
+fn shuffled(edit rng: random.Rng) -> Layout {
+  var layout = Layout.alphabetical()
+  for i in 1..32 { layout.exchange(Stroke(i), Stroke(rng.below(i + 1))) }
+  layout
+}
+
+// Spaces are dropped at the ends and in runs, so this puts them only between other symbols.
+fn random_writing(edit rng: random.Rng, size: Size) -> Writing {
+  var symbols = List<Symbol>()
+  while symbols.size < size {
+    symbol = Symbol(rng.below(32))
+    is_inside = 0 < symbols.size < size - 1 and symbols.last() != alphabet.space
+    if symbol != alphabet.space or is_inside { symbols.push(symbol) }
+  }
+
+  writing = Writing(alphabet.spell(symbols))
+  expect writing.symbols.size == size
+  writing
+}
+
+fn expect_exact(layout: Layout, writing: Writing) {
+  expect score(layout, writing) == model_score(layout, writing.symbols)
+}
+
+test "every pair of strokes has the plain penalty" {
+  for a in 0..32 {
+    for b in 0..32 {
+      (first, second) = (Stroke(a), Stroke(b))
+      expect penalty(place_of(first), place_of(second)) == comfort.penalty(first, second)
+    }
+  }
+}
+
+test "writing that ends at or beside the edge of a block" {
+  var rng = random.new(1)
+  for edge in 0..=2 * batch_size + block_size by block_size {
+    for size in max(edge - 1, 0)..=edge + 2 {
+      expect_exact(shuffled(edit rng), random_writing(edit rng, size))
+    }
+  }
+}
+
+test "one awkward pair is charged once, wherever it falls" {
+  size = 2 * batch_size + block_size
+  edge = block_size * each(1..=2 * batch_blocks)
+  a_count = edge + each(-1, 0, 1, 2)
+  y_count = size - a_count
+
+  // An a costs 2 and a y 3. The jump between them costs 16, and each other pair 2.
+  writing = Writing("a".repeat(a_count) + "y".repeat(y_count))
+  expect score(Layout.alphabetical(), writing) == 2 * a_count + 3 * y_count + 16 + 2 * (size - 2)
+}
+
+test "the worst pair in every lane overflows nothing" {
+  expect score(Layout.alphabetical(), Writing("ay".repeat(5000))) == 5000 * (2 + 3) + 9999 * 16
+}
+
+type Length = Int where 0 <= it <= 4 * batch_size
+
+test "any layout and any writing" (seed: u32, size: Length) {
+  var rng = random.new(seed)
+  expect_exact(shuffled(edit rng), random_writing(edit rng, size))
+}

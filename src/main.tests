@@ -11,9 +11,9 @@ test "the writing comes from a file or standard input" with scenarios {
   with_tool(() => {
     total = score(Layout.alphabetical(), Writing(pangram))
     keys = drawing.draw(Layout.alphabetical())
-    expect run_command("in")
-      == CommandResult { stdout: "Read 35 letters.\n{keys}\nIt scores {total}.\n" }
-    expect run_command("-", input: pangram) == run_command("in")
+    expect run_command("in -s 1")
+      == CommandResult { stdout: "Read 35 letters. The seed is 1.\n{keys}\nIt scores {total}.\n" }
+    expect run_command("- -s 1", input: pangram) == run_command("in -s 1")
   })
 }
 
@@ -29,4 +29,8 @@ test "writing that can't be used is refused" with scenarios {
     expect run_command("x")
       == CommandResult { exit_code: 2, stderr: "keybreed: \"x\": no such file or folder\n" }
   })
+}
+
+test "with no file, a sample is made up" with scenarios {
+  with_tool(() => { expect run_command("").stdout.starts_with("Made up 100,") })
 }

@@ -1,4 +1,5 @@
 import random
+import ./variation { shuffled }
 
 // Counts from the rules in README.md, and shares no table or helper with the program.
 fn model_score(layout: Layout, symbols: [Symbol]) -> Int {
@@ -19,12 +20,6 @@ fn model_score(layout: Layout, symbols: [Symbol]) -> Int {
   }
 
   total
-}
-
-fn shuffled(edit rng: random.Rng) -> Layout {
-  var layout = Layout.alphabetical()
-  for i in 1..32 { layout.exchange(Stroke(i), Stroke(rng.below(i + 1))) }
-  layout
 }
 
 // Spaces are dropped at the ends and in runs, so this puts them only between other symbols.

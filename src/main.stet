@@ -1,8 +1,9 @@
 // The command line: reads the writing, and prints what's made of it.
 import cli
 import io
-import random
+import random { Rng }
 import system
+import ./breeding { Population, PopulationSize }
 import ./drawing
 import ./layout { Layout }
 import ./sample
@@ -12,10 +13,19 @@ import ./writing { Writing }
 // Breeds a layout for a sixteen-key keyboard that suits your writing.
 data Options {
   file: cli.FileOrDash?,  // your writing, or - for standard input; without it, a sample is made up
-  seed: u64?,             // repeat the run that printed this seed
+  generations: Size = 250,  // how many generations to breed
+  population: PopulationSize = 32,  // how many layouts to try in each
+  seed: u64?,  // repeat the run that printed this seed
 }
 
-Options is cli.Cli { file as "FILE", seed as "-s --seed N" }
+Options is cli.Cli {
+  file as "FILE",
+  generations as "-g --generations N",
+  population as "-p --population N",
+  seed as "-s --seed N"
+}
+
+const progress_lines = 10
 
 table Unusable | message: Str {
   not_utf8     | "the writing isn't UTF-8 text"
@@ -29,24 +39,57 @@ fn read_writing(file: cli.FileOrDash) -> Writing {
   writing
 }
 
+fn obtain_writing(file: cli.FileOrDash?, edit rng: Rng) -> Writing {
+  if file is some(named) { read_writing(named) } else { Writing(sample.make_up(edit rng)) }
+}
+
+fn print_source(writing: Writing, is_sample: Bool, seed: u64) {
+  verb = if is_sample { "Made up" } else { "Read" }
+  Console.print("{verb} {counted(writing.letter_count(), "letter")}. The seed is {seed}.")
+  if writing.keyless_count > 0 {
+    Console.print("Took {counted(writing.keyless_count, "character")} with no key for spaces.")
+  }
+}
+
+fn breed(edit population: Population, generations: Size, edit rng: Rng) {
+  Console.print("\ngeneration  best score")
+  for generation in 0..=generations {
+    if generation > 0 { population.advance(edit rng) }
+    if generation == generations or generation % generations.ceil_div(progress_lines) == 0 {
+      best = population.best().score
+      Console.print("{generation.with_commas().pad_start(10)}{best.with_commas().pad_start(12)}")
+      _ = Stdout.flush()
+    }
+  }
+}
+
+fn print_winner(population: Population) {
+  winner = population.best()
+  alphabetical = score(Layout.alphabetical(), population.writing)
+  Console.print(
+    "\nThe best of {counted(population.tried_count, "layout")} scores {winner.score.with_commas()}, against {alphabetical.with_commas()} in alphabetical order.\n"
+  )
+  Console.print(drawing.draw(winner.layout))
+}
+
+fn counted(count: Int, noun: Str) -> Text {
+  "{count.with_commas()} {noun}{if count == 1 { "" } else { "s" }}"
+}
+
 fn main() -> u8 {
   options = cli.read<Options>("keybreed") catch e { return cli.report(e) }
   seed = options.seed else u64(Random.below(1_000_000))
   var rng = random.new(seed)
-  writing = (if options.file is some(file) {
-    read_writing(file)
-  } else {
-    Writing(sample.make_up(edit rng))
-  }) catch e {
+  writing = obtain_writing(options.file, edit rng) catch e {
     return match e {
       Unusable(problem) => io.report(1, "keybreed: {system.unquoted_line(problem.message)}")
       io.Error(error) => io.report(2, "keybreed: {error}")
     }
   }
 
-  verb = if options.file is none { "Made up" } else { "Read" }
-  Console.print("{verb} {writing.letter_count().with_commas()} letters. The seed is {seed}.")
-  Console.print(drawing.draw(Layout.alphabetical()))
-  Console.print("It scores {score(Layout.alphabetical(), writing)}.")
+  print_source(writing, options.file is none, seed)
+  var population = Population(writing, options.population, edit rng)
+  breed(edit population, options.generations, edit rng)
+  print_winner(population)
   0
 }

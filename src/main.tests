@@ -7,13 +7,40 @@ fn with_tool(scene: fn()) {
   scenarios.run(main, autostart: false, files: [("in", pangram)], scene)
 }
 
-test "the writing comes from a file or standard input" with scenarios {
+test "a seed repeats a run, from a file or standard input" with scenarios {
   with_tool(() => {
-    total = score(Layout.alphabetical(), Writing(pangram))
-    keys = drawing.draw(Layout.alphabetical())
-    expect run_command("in -s 1")
-      == CommandResult { stdout: "Read 35 letters. The seed is 1.\n{keys}\nIt scores {total}.\n" }
-    expect run_command("- -s 1", input: pangram) == run_command("in -s 1")
+    first = run_command("in -g 5")
+    expect first.stdout.starts_with("Read 35 letters. The seed is ")
+    seed = (first.stdout.lines()[0].words().last() else panic("no seed")).trim_suffix(".")
+    expect run_command("- -g 5 --seed {seed}", input: pangram) == first
+    expect run_command("in -g 5 -s 1").stdout.lines()[1..]
+      != run_command("in -g 5 -s 2").stdout.lines()[1..]
+  })
+}
+
+test "the first and last generations are shown, and some between" with scenarios {
+  with_tool(() => {
+    (generations, shown) = each((0, "0"), (2, "0 1 2"), (23, "0 3 6 9 12 15 18 21 23"))
+    lines = run_command("in -p 2 -g {generations}").stdout.lines()
+    progress = lines
+      .map(line => line.words().list())
+      .filter(words => words.size == 2 and words[0].to_int() is not none)
+    expect progress.map(words => words[0]).join(" ") == shown
+    expect lines.any(line => line.starts_with("The best of {2 + 2 * generations} layouts"))
+  })
+}
+
+test "characters with no key are reported" with scenarios {
+  with_tool(() => {
+    expect run_command("- -g 0 -s 7", input: "A 42!").stdout
+      .starts_with("Read 1 letter. The seed is 7.\nTook 3 characters with no key for spaces.\n")
+  })
+}
+
+test "a number that's out of range is refused" with scenarios {
+  with_tool(() => {
+    result = run_command(each("in -p 1", "in -g -1", "in -s -1", "in -g many"))
+    expect result.exit_code == 2 and result.stdout == ""
   })
 }
 
@@ -32,5 +59,7 @@ test "writing that can't be used is refused" with scenarios {
 }
 
 test "with no file, a sample is made up" with scenarios {
-  with_tool(() => { expect run_command("").stdout.starts_with("Made up 100,") })
+  with_tool(() => {
+    expect run_command("-g 0 -p 2").stdout.starts_with("Made up 100,")
+  })
 }

@@ -1,0 +1,78 @@
+// A population of layouts. In each generation the more comfortable ones have children, and the best
+// of the parents and children together live on.
+import parallel
+import random { Rng }
+import ./layout { Layout }
+import ./score { score }
+import ./variation
+import ./writing { Writing }
+
+pub data Candidate { layout: Layout, score: Int }
+
+pub type PopulationSize = Size where it >= 2, "a population needs at least 2 layouts"
+
+pub type Population {
+  pub readonly writing: Writing,
+  size: PopulationSize,
+  members: List<Candidate>,       // The most comfortable come first.
+  pub readonly tried_count: Int,  // The layouts that have been scored so far.
+} where members.size > 0
+  // Each member's score is its own.
+  claim every member in @members { member.score == score(member.layout, @writing) }
+
+// Starts from the alphabetical layout and some shuffled ones.
+pub fn Population.new(take writing: Writing, size: PopulationSize, edit rng: Rng) -> Population {
+  claim identical(result.writing, old writing)
+  claim result.best().score <= score(Layout.alphabetical(), result.writing)
+
+  var layouts: List<Layout> = [Layout.alphabetical()]
+  for _ in 1..size { layouts.push(variation.shuffled(edit rng)) }
+  members = survivors(judge(layouts, writing), size)
+  Population { writing, size, members, tried_count: size }
+}
+
+pub fn Population.best(self) -> Candidate {
+  claim result.score == score(result.layout, @writing)
+
+  @members[0]
+}
+
+pub fn Population.advance(edit self, edit rng: Rng) {
+  // The best layout never gets worse, on the same writing.
+  claim score(@best().layout, @writing) <= score((old self).best().layout, old @writing)
+  claim identical(@writing, old @writing)
+
+  // All of the chance is drawn here, on one core, so that a seed repeats on any machine.
+  var children = List<Layout>()
+  for _ in 0..@size { children.push(@conceive(edit rng)) }
+  @members = survivors(@members + judge(children, @writing), @size)
+  @tried_count += children.size
+}
+
+fn Population.conceive(self, edit rng: Rng) -> Layout {
+  mother = @choose_parent(edit rng)
+  father = @choose_parent(edit rng)
+  var child = variation.cross(mother, father, edit rng)
+  variation.mutate(edit child, edit rng)
+  child
+}
+
+// Returns the better of two members that are picked at random.
+fn Population.choose_parent(self, edit rng: Rng) -> Layout {
+  @members[min(rng.below(@members.size), rng.below(@members.size))].layout
+}
+
+fn judge(layouts: [Layout], writing: Writing) -> List<Candidate> {
+  parallel.map(layouts, layout => Candidate { layout, score: score(layout, writing) })
+}
+
+// Keeps only the oldest of those with the same score, so that copies can't crowd out the rest.
+fn survivors(take candidates: List<Candidate>, size: PopulationSize) -> List<Candidate> {
+  claim every candidate in old candidates { result.size > 0 and result[0].score <= candidate.score }
+  claim every survivor in result { (old candidates).has(survivor) }
+
+  candidates.sort_by_int(candidate => candidate.score)
+  candidates.dedup_by(candidate => candidate.score)
+  candidates.truncate(size)
+  candidates
+}

@@ -4,6 +4,7 @@ import io
 import random { Rng }
 import system
 import ./breeding { Population, PopulationSize }
+import ./clumsy
 import ./drawing
 import ./layout { Layout }
 import ./sample
@@ -26,6 +27,7 @@ Options is cli.Cli {
 }
 
 const progress_lines = 10
+const clumsy_words = 10
 
 table Unusable | message: Str {
   not_utf8     | "the writing isn't UTF-8 text"
@@ -70,6 +72,8 @@ fn print_winner(population: Population) {
     "\nThe best of {counted(population.tried_count, "layout")} scores {winner.score.with_commas()}, against {alphabetical.with_commas()} in alphabetical order.\n"
   )
   Console.print(drawing.draw(winner.layout))
+  words = clumsy.clumsiest(winner.layout, population.writing, clumsy_words)
+  Console.print("\n{clumsy.describe(words).trim_end()}")
 }
 
 fn counted(count: Int, noun: Str) -> Text {

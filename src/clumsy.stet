@@ -1,0 +1,91 @@
+// Finds the words that are most awkward to type on a layout.
+import unicode
+import ./alphabet
+import ./alphabet { Symbol }
+import ./comfort
+import ./keyboard { Stroke, finger_of, row_of }
+import ./layout { Layout }
+import ./writing { Writing }
+
+pub data ClumsyWord {
+  spelling: Text,
+  uses: Int,
+  penalty: Int,  // The total for the pairs inside the word.
+  worst_pair: Text,
+  reason: Text,
+}
+
+// Ranks by penalty per stroke, so that a word isn't clumsy just for being long. Among equals, the
+// more common word comes first, and then the one that's first in the alphabet.
+pub fn clumsiest(layout: Layout, writing: Writing, count: Size) -> List<ClumsyWord> {
+  var words = word_uses(writing.symbols).filter_map((word, uses) => assess(layout, word, uses))
+  words.sort_by(word => (-word.penalty_per_stroke(), -word.uses, word.spelling[..]))
+  words.truncate(count)
+  words
+}
+
+fn ClumsyWord.penalty_per_stroke(self) -> F64 { F64(@penalty) / F64(@spelling.size) }
+
+// A word is a run of letters, with any apostrophes that are inside it.
+fn word_uses(symbols: [Symbol]) -> Map<List<Symbol>, Int> {
+  var uses = Map<List<Symbol>, Int>()
+  for run in symbols.split_where(
+    symbol => not (alphabet.is_letter(symbol) or symbol == alphabet.apostrophe)
+  ) {
+    first = run.find_where(alphabet.is_letter) else continue
+    last = run.find_last_where(alphabet.is_letter) else continue
+    uses.increment(run[first..last + 1])
+  }
+
+  uses
+}
+
+// Returns none for a word that has no penalty.
+fn assess(layout: Layout, word: [Symbol], uses: Int) -> ClumsyWord? {
+  strokes = word.map(symbol => layout.strokes[symbol])
+  penalties =
+    List.filled_by(word.size - 1, at => Int(comfort.penalty(strokes[at], strokes[at + 1])))
+  penalty = penalties.sum()
+  if penalty == 0 { return none }
+  worst = try penalties.find_max_by(pair_penalty => pair_penalty)
+  ClumsyWord {
+    spelling: alphabet.spell(word),
+    uses,
+    penalty,
+    worst_pair: alphabet.spell(word[worst..worst + 2]),
+    reason: reason(strokes[worst], strokes[worst + 1]),
+  }
+}
+
+// Says why a pair has a penalty, given that it has one.
+fn reason(first: Stroke, second: Stroke) -> Text {
+  finger = finger_of(second)
+  rows = (Int(row_of(second)) - Int(row_of(first))).abs()
+  distance = rows.with_noun("row", "rows")
+  if finger == finger_of(first) {
+    if rows == 0 { "the same key twice" } else { "the {finger.name} finger moves {distance}" }
+  } else if rows == 0 {
+    "a roll toward the little finger"
+  } else {
+    "a jump of {distance}"
+  }
+}
+
+const max_shown_letters = 24
+
+pub fn describe(words: [ClumsyWord]) -> Text {
+  if words.is_empty() { return "No word is clumsy on it.\n" }
+  var rows: List<List<Text>> = [["clumsiest words", "uses", "penalty", "per stroke", "worst pair"]]
+  for word in words {
+    ellipsis = if word.spelling.size > max_shown_letters { "…" } else { "" }
+    rows.push([
+      "{word.spelling.first_bytes(max_shown_letters)}{ellipsis}",
+      word.uses.with_commas(),
+      word.penalty.with_commas(),
+      word.penalty_per_stroke().to_fixed(1),
+      "{word.worst_pair}: {word.reason}",
+    ])
+  }
+
+  unicode.format_table(rows, [:left, :right, :right, :right, :left])
+}

@@ -9,7 +9,7 @@ import ./writing { Writing }
 
 pub data Candidate { layout: Layout, score: Int }
 
-pub type PopulationSize = Size where it >= 2, "a population needs at least 2 layouts"
+pub type PopulationSize = Int where it >= 2
 
 pub type Population {
   pub readonly writing: Writing,

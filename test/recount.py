@@ -1,0 +1,110 @@
+#!/usr/bin/env python3
+"""Reads the keyboard that the built program draws, and checks what's printed beside it.
+
+The other tests run vector code a lane at a time. This one runs the real instructions, and compares
+them with a count that's written from README.md's rules.
+"""
+import os
+import random
+import re
+import subprocess
+from collections import Counter
+
+CHARACTERS = "abcdefghijklmnopqrstuvwxyz .,'?-"
+ALPHABETICAL = {c: (i // 8, i % 8 // 2, i % 2) for i, c in enumerate(CHARACTERS)}
+
+
+def run(*arguments, text=""):
+    command = [os.environ["PROGRAM"], *arguments]
+    return subprocess.run(command, input=text.encode(), stdout=subprocess.PIPE, check=True).stdout.decode()
+
+
+def number(digits):
+    return int(digits.replace(",", ""))
+
+
+def drawn_strokes(output):
+    """Returns each character's row, finger and whether it's held."""
+    rows = [line.split("│")[1:-1] for line in output.splitlines() if "│" in line]
+    assert [len(keys) for keys in rows] == [4, 4, 4, 4]
+    strokes = {}
+    for row, keys in enumerate(rows):
+        for finger, key in enumerate(keys):
+            for is_held, label in enumerate(key.split()):
+                character = label.lower().replace("␣", " ")
+                assert character not in strokes, f"{label} can be typed in two ways"
+                strokes[character] = (row, finger, is_held)
+    assert sorted(strokes) == sorted(CHARACTERS)
+    return strokes
+
+
+def penalty(strokes, text):
+    total = 0
+    for first, second in zip(text, text[1:]):
+        (from_row, from_finger, _), (row, finger, _) = strokes[first], strokes[second]
+        total += (0, 1, 4, 8)[abs(row - from_row)]
+        if finger == from_finger:
+            total += 2 if row == from_row else 8
+        elif finger > from_finger:
+            total += 1
+    return total
+
+
+def score(strokes, text):
+    effort = 0
+    for character in text:
+        row, finger, is_held = strokes[character]
+        effort += (2, 0, 1, 3)[row] + (0, 0, 1, 2)[finger] + 4 * is_held
+    return effort + penalty(strokes, text)
+
+
+def check_scores(output):
+    """Checks that the best never gets worse, and returns the winner's and the alphabetical score."""
+    progress = [number(best) for best in re.findall(r"^ +[\d,]+ +([\d,]+)$", output, re.M)]
+    winner, alphabetical = map(number, re.search(r"scores ([\d,]+), against ([\d,]+)", output).groups())
+    assert progress == sorted(progress, reverse=True) and progress[-1] == winner <= alphabetical
+    return winner, alphabetical
+
+
+def check_words(output, strokes, text):
+    uses = Counter(re.findall(r"[a-z](?:[a-z']*[a-z])?", text))
+    words = [(word, count, penalty(strokes, word)) for word, count in uses.items()]
+    words.sort(key=lambda entry: (-entry[2] / len(entry[0]), -entry[1], entry[0]))
+    expected = [(word[:24], count, cost) for word, count, cost in words if cost > 0][:10]
+    shown = re.findall(r"^([a-z']+)…? +([\d,]+) +([\d,]+) ", output, re.M)
+    assert [(word, number(count), number(cost)) for word, count, cost in shown] == expected
+
+
+def check_run(text, *options):
+    print(f"{len(text)} strokes, with {' '.join(options)}")
+    output = run("-", *options, text=text)
+    strokes = drawn_strokes(output)
+    assert check_scores(output) == (score(strokes, text), score(ALPHABETICAL, text))
+    check_words(output, strokes, text)
+
+
+def random_text(size, rng):
+    """Starts with a letter, and has no space at its end or after another."""
+    characters = ["e"]
+    while len(characters) < size:
+        character = rng.choice(CHARACTERS)
+        if character != " " or (characters[-1] != " " and len(characters) < size - 1):
+            characters.append(character)
+    return "".join(characters)
+
+
+rng = random.Random(1)
+for edge in range(0, 1600, 64):
+    for size in range(max(edge - 1, 1), edge + 3):
+        check_run(random_text(size, rng), "-g", "3", "-s", str(size))
+
+check_run("ay" * 5000, "-g", "0", "-s", "1")  # The worst pair, in every lane.
+check_run(random_text(125_000, rng), "-s", "1")  # A whole run, at the size in SPEC.md.
+check_run(random_text(1_250_000, rng), "-g", "10", "-s", "1")
+
+# A run with no options makes up its sample, and breeds something far better than the alphabet.
+output = run("-s", "1")
+drawn_strokes(output)
+winner, alphabetical = check_scores(output)
+assert "The best of 8,032 layouts" in output and winner < alphabetical / 2
+assert run("-s", "1") == output

@@ -10,3 +10,20 @@ None. SPEC.md leaves the keyboard, the penalties and the breeding to the builder
 3. The best layout never gets worse from one generation to the next.
 4. The keyboard that's drawn is the winner, and the score and the words beside it are its own.
 5. The same writing, options and seed give me the same keyboard again.
+
+## Other rules
+- Case and accents are ignored, so É is typed as e, and ß as ss. A curly apostrophe is a straight one.
+- A run of white space and characters with no key, such as digits, is typed as one space, or as
+  nothing at either end of the writing. The run says how many characters had no key.
+- Invisible characters, such as a soft hyphen, are dropped.
+- Writing that isn't UTF-8, or has no letters, is refused with exit code 1. A wrong option or a file
+  that can't be read gives 2.
+- With no `--seed`, each run picks a new seed and prints it.
+- Generation 0 is the alphabetical layout and shuffled ones. It's shown with up to ten later
+  generations, including the last.
+- A population has at least 2 layouts to start with. Of those with the same score, only the oldest
+  lives on. The count of layouts tried includes any repeats.
+- A word is a run of letters, with any apostrophes inside it. A hyphen splits it.
+- The ten clumsiest words are those with the most penalty per stroke, counting only the pairs inside
+  the word, and no effort. A tie goes to the more common word, and then to alphabetical order. A word
+  with no penalty isn't listed, and a long one is shown by its first 24 characters.

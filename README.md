@@ -1,2 +1,71 @@
 # keybreed
-Breeds a layout for an imaginary sixteen-key keyboard, to suit the way you write.
+Breeds a layout for an imaginary sixteen-key keyboard, to suit the way you write. It tries about
+8,000 layouts on your writing, draws the most comfortable, and shows its clumsiest words.
+
+    stet build                     # writes the program to tmp/main
+    tmp/main                       # makes up a sample of about 100,000 letters
+    tmp/main SPEC.md               # reads a UTF-8 file, or standard input if it's -
+    tmp/main --generations 1000 --population 64
+    tmp/main --seed 1              # repeats a run; this one ends as follows
+
+```
+The best of 8,032 layouts scores 534,953, against 1,131,334 in alphabetical order.
+
+           index   middle  ring    little
+         ┌───────┬───────┬───────┬───────┐
+     top │  U q  │  L p  │  D j  │  . '  │
+         ├───────┼───────┼───────┼───────┤
+    home │  A s  │  ␣ n  │  T w  │  O m  │
+         ├───────┼───────┼───────┼───────┤
+   lower │  E f  │  H c  │  R y  │  I ,  │
+         ├───────┼───────┼───────┼───────┤
+  bottom │  G ?  │  V -  │  K z  │  B x  │
+         └───────┴───────┴───────┴───────┘
+Tap a key for its left character, and hold it for its right one. ␣ is the space.
+
+clumsiest words  uses  penalty  per stroke  worst pair
+box                22       24         8.0  bo: the little finger moves 2 rows
+i'm                29       21         7.0  i': the little finger moves 2 rows
+again              57       27         5.4  ag: the index finger moves 2 rows
+…
+```
+
+## The keyboard and the score
+One hand works four rows of four keys, with a finger for each column. A key types one character
+when it's tapped and another when it's held. That makes 32 strokes, for the 26 letters, the space
+and `. , ' ? -`. A score is the sum of these charges, and lower is better.
+
+| Each stroke's effort | Charge |
+|-|-|
+| In the top, home, lower or bottom row | 2, 0, 1 or 3 |
+| With the index, middle, ring or little finger | 0, 0, 1 or 2 |
+| Held | 4 |
+
+| Each neighboring pair's penalty | Charge |
+|-|-|
+| The same key twice | 2 |
+| One finger moves to another key | 8 |
+| The next finger is nearer the little one | 1 |
+| The keys are 1, 2 or 3 rows apart, whichever the fingers | 1, 4 or 8 |
+
+In each generation, the better layouts are likelier to be parents. A child takes one or two columns
+from one parent and the rest from the other, and then swaps two characters, keys, rows or columns.
+The best of the parents and children live on.
+
+Vector instructions map 64 characters at a time to fingers and rows, compare the neighbors and total
+their penalties (src/score.stet). On four cores, a run on 100,000 letters took 0.03 s with AVX-512
+and 0.06 s with AVX2, and one on 80 million took 22 s and 390 MB.
+
+## What's proved, and what's tested
+Proved:
+- In every layout, each character has exactly one stroke, and each stroke types exactly one character.
+- By the scorer's count, the first generation's best layout is no worse than alphabetical order, and
+  no generation's best is worse than the one before. The score that's kept with a layout is its own.
+
+Only tested:
+- The vector scorer matches a plain stroke-by-stroke count. The tests try every pair of strokes, and
+  writing that ends or turns awkward at the edges of blocks.
+- The drawing, the printed scores and the clumsiest words are the winner's. test/recount.py reads
+  the drawing from the built program, and works them out again.
+- Breeding really improves the layouts, and a seed repeats a run.
+- Reading the writing, and making up the sample.

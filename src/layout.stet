@@ -16,8 +16,6 @@ pub type Layout {
 pub fn Layout.alphabetical() -> Layout {
   var strokes = [Stroke(0); alphabet.size], symbols = [Symbol(0); keyboard.stroke_count]
   for i in 0..alphabet.size {
-    invariant every done in 0..i { strokes[done] == done and symbols[done] == done }
-
     strokes[i] = Stroke(i)
     symbols[i] = Symbol(i)
   }

@@ -67,10 +67,10 @@ fn breed(edit population: Population, generations: Size, edit rng: Rng) {
 
 fn print_winner(population: Population) {
   winner = population.best()
-  alphabetical = score(Layout.alphabetical(), population.writing)
-  Console.print(
-    "\nThe best of {counted(population.tried_count, "layout")} scores {winner.score.with_commas()}, against {alphabetical.with_commas()} in alphabetical order.\n"
-  )
+  tried = counted(population.tried_count, "layout")
+  best = winner.score.with_commas()
+  baseline = score(Layout.alphabetical(), population.writing).with_commas()
+  Console.print("\nThe best of {tried} scores {best}, against {baseline} in alphabetical order.\n")
   Console.print(drawing.draw(winner.layout))
   words = clumsy.clumsiest(winner.layout, population.writing, clumsy_words)
   Console.print("\n{clumsy.describe(words).trim_end()}")

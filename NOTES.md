@@ -1,7 +1,12 @@
 # Notes
 
 ## Open questions
-None. SPEC.md leaves the keyboard, the penalties and the breeding to the builder.
+Do the blocks of letters that SPEC.md has each candidate scored on have to be the writing itself,
+from end to end? I took it that they don't. Each candidate is still scored by mapping blocks to
+fingers and rows, comparing neighbors and totaling their penalties, all with vector instructions.
+But the blocks hold a digest of the writing, which has each different pair of neighbors once, with
+the number of times to charge for it. The scores are the same. Going through the whole writing for
+each candidate took about 3 s for 160,000 layouts on a million letters.
 
 ## Rules that must always hold
 1. Every letter has exactly one way to be typed, and no way of typing gives two letters.

@@ -1,6 +1,5 @@
 // A population of layouts. In each generation the more comfortable ones have children, and the best
 // of the parents and children together live on.
-import parallel
 import random { Rng }
 import ./layout { Layout }
 import ./score { score }
@@ -42,7 +41,7 @@ pub fn Population.advance(edit self, edit rng: Rng) {
   claim score(@best().layout, @writing) <= score((old self).best().layout, old @writing)
   claim identical(@writing, old @writing)
 
-  // All of the chance is drawn here, on one core, so that a seed repeats on any machine.
+  // All of the chance is drawn here, in order, so that a seed repeats on any machine.
   var children = List<Layout>()
   for _ in 0..@size { children.push(@conceive(edit rng)) }
   @members = survivors(@members + judge(children, @writing), @size)
@@ -63,7 +62,7 @@ fn Population.choose_parent(self, edit rng: Rng) -> Layout {
 }
 
 fn judge(layouts: [Layout], writing: Writing) -> List<Candidate> {
-  parallel.map(layouts, layout => Candidate { layout, score: score(layout, writing) })
+  layouts.map(layout => Candidate { layout, score: score(layout, writing) })
 }
 
 // Keeps only the oldest of those with the same score, so that copies can't crowd out the rest.

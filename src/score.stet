@@ -1,89 +1,107 @@
-// Scores a layout with vector instructions.
+// Scores a layout with vector instructions, on the writing's digest.
 //
-// Each symbol is mapped to a *place*, a byte with its finger in the high half and its row in the
-// low half. One subtraction then compares both the fingers and the rows of neighboring strokes, and
-// each half of the difference picks a penalty from a table that fits in a register.
+// Each block of symbols is mapped to *places*, which are bytes that hold a finger and a row. One
+// subtraction then compares both the fingers and the rows of neighboring strokes, and the
+// difference picks a penalty from a table that fits in a register.
 import ./alphabet
-import ./alphabet { Symbol }
 import ./comfort
+import ./digest
+import ./digest { Passage, block_size }
 import ./keyboard
-import ./keyboard { Stroke }
+import ./keyboard { Stroke, stroke_count }
 import ./layout { Layout }
 import ./writing { Writing }
 
-// A block is one AVX-512 vector, or two of AVX2's.
-const block_size = 64
-
-// Each lane totals its penalties in one byte for a batch of blocks, which mustn't overflow it.
-const batch_blocks = 8
-const batch_size = batch_blocks * block_size
-claim batch_blocks * comfort.max_penalty <= 255
-
-// Added to the difference of two places, so that a move upward doesn't borrow from the high half.
-const row_bias = 3
-
-const finger_penalties =
-  half_table(half => comfort.finger_penalty(if half < 8 { half } else { half - 16 }))
-
-const row_penalties = half_table(half => comfort.row_penalty((half - row_bias).abs()))
-
-fn half_table(penalty_for: fn(Int) -> u8) -> [u8; 16] {
-  var penalties = [u8(0); 16]
-  for half in 0..16 { penalties[half] = penalty_for(half) }
-  penalties
+// Rows differ by at most 3 either way, so no two moves have the same difference, even modulo 64.
+fn place_of(stroke: Stroke) -> u8 {
+  u8(8 * Int(keyboard.finger_of(stroke)) + Int(keyboard.row_of(stroke)))
 }
 
-pub fn score(layout: Layout, writing: Writing) -> Int {
+const places = by_stroke(place_of)
+const efforts = by_stroke(comfort.effort)
+const penalties = by_move()
+
+fn by_stroke(value_of: fn(Stroke) -> u8) -> [u8; stroke_count] {
+  var values = [u8(0); stroke_count]
+  for stroke, edit value in values { value = value_of(Stroke(stroke)) }
+  values
+}
+
+fn by_move() -> [i8; 64] {
+  var values = [i8(0); 64]
+  for first, from in places {
+    for second, to in places {
+      values[move(from, to)] = i8(comfort.penalty(Stroke(first), Stroke(second)))
+    }
+  }
+
+  values
+}
+
+inline fn move(from: u8, to: u8) -> u8 { (to -% from) & 63 }
+
+pub simd fn score(layout: Layout, writing: Writing) -> Int {
   tested claim result == comfort.plain_score(layout, writing.symbols)
 
-  // A stroke's effort doesn't depend on its neighbors, so the counts are enough for that.
-  var places = [u8(0); alphabet.size], effort = 0
-  for symbol, stroke in layout.strokes {
-    places[symbol] = place_of(stroke)
-    effort += writing.counts[symbol] * comfort.effort(stroke)
+  score_strokes(layout.strokes, writing.passages)
+}
+
+// `strokes` is indexed by symbol, as in a Layout.
+pub inline fn score_strokes(strokes: [Stroke; alphabet.size], passages: [Passage]) -> Int {
+  var symbol_places = [u8(0); alphabet.size], symbol_efforts = [u8(0); alphabet.size]
+  for k in 0..alphabet.size { symbol_places[k] = places[strokes[k]] }
+  for k in 0..alphabet.size { symbol_efforts[k] = efforts[strokes[k]] }
+  var total = 0
+  for passage in passages {
+    total = total * digest.base + score_passage(symbol_places, symbol_efforts, passage)
   }
 
-  effort + total_penalty(places, writing.symbols)
-}
-
-fn place_of(stroke: Stroke) -> u8 {
-  u8(16 * Int(keyboard.finger_of(stroke)) + Int(keyboard.row_of(stroke)))
-}
-
-// A step toward the index finger wraps around to the top of the high half. The sum can't wrap.
-inline fn penalty(first: u8, second: u8) -> u8 {
-  move = second -% first +% row_bias
-  moving_penalty = finger_penalties[move >> 4] +% row_penalties[move & 15]
-  if first == second { comfort.same_key_penalty } else { moving_penalty }
-}
-
-simd fn total_penalty(places: [u8; alphabet.size], symbols: [Symbol]) -> Int {
-  first = symbols.first() else return 0
-
-  // The first stroke has nothing before it, so it stands in for the block before the first.
-  var previous = [places[first]; block_size], total = 0, at: Size = 1
-  while at + batch_size <= symbols.size {
-    var sums = [u8(0); block_size]
-    for block in 0..batch_blocks {
-      var current = [u8(0); block_size], before = [u8(0); block_size]
-      for k in 0..block_size { current[k] = places[symbols[at + block * block_size + k]] }
-
-      // Lane 0 gets the pair that straddles two blocks.
-      for k in 0..block_size {
-        before[k] = if k == 0 { previous[block_size - 1] } else { current[k - 1] }
-      }
-
-      for k in 0..block_size { sums[k] +%= penalty(before[k], current[k]) }
-      previous = current
-    }
-
-    var batch_total: u32 = 0
-    for k in 0..block_size { batch_total +%= u32(sums[k]) }
-    total += batch_total
-    at += batch_size
-  }
-
-  // What's left is less than a batch.
-  for i in at..symbols.size { total += penalty(places[symbols[i - 1]], places[symbols[i]]) }
   total
+}
+
+// A passage has each pair at most once, with a weight below the base, so its sums can't wrap.
+claim every stroke: Stroke {
+  (comfort.max_penalty + comfort.effort(stroke)) * digest.pair_count * digest.base < 1 << 31
+}
+
+const sum_lanes = block_size / 4
+
+inline fn score_passage(
+  symbol_places: [u8; alphabet.size],
+  symbol_efforts: [u8; alphabet.size],
+  passage: Passage,
+) -> i32 {
+  var low = [i32(0); sum_lanes], high = [i32(0); sum_lanes], before = [u8(0); block_size]
+  for k in 0..sum_lanes {
+    low[k] = passage.uses[k] *% i32(symbol_efforts[k])
+      +% passage.uses[sum_lanes + k] *% i32(symbol_efforts[sum_lanes + k])
+  }
+
+  for k in 0..block_size { before[k] = symbol_places[passage.start[k]] }
+  for block in passage.blocks {
+    var current = [u8(0); block_size], charges = [i8(0); block_size]
+    for k in 0..block_size { current[k] = symbol_places[block.symbols[k]] }
+    for k in 0..block_size { charges[k] = penalties[move(before[k], current[k])] }
+    add_products(edit low, block.low, charges)
+    add_products(edit high, block.high, charges)
+    before = current
+  }
+
+  var total: i32 = 0
+  for k in 0..sum_lanes { total +%= low[k] +% (high[k] <<% 8) }
+  total
+}
+
+// The four products have to be added in one expression, to become one instruction.
+inline fn add_products(
+  edit sums: [i32; sum_lanes],
+  weights: [u8; block_size],
+  charges: [i8; block_size],
+) {
+  for k in 0..sum_lanes {
+    sums[k] +%= i32(weights[4 * k]) * i32(charges[4 * k])
+      + i32(weights[4 * k + 1]) * i32(charges[4 * k + 1])
+      + i32(weights[4 * k + 2]) * i32(charges[4 * k + 2])
+      + i32(weights[4 * k + 3]) * i32(charges[4 * k + 3])
+  }
 }

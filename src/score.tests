@@ -1,8 +1,12 @@
 import random
 import ./variation { shuffled }
 
+// Lengths are tried on both sides of each multiple of a block, up to a few times this.
+const batch_blocks = 8
+const batch_size = batch_blocks * block_size
+
 // Counts from the rules in README.md, and shares no table or helper with the program.
-fn model_score(layout: Layout, symbols: [Symbol]) -> Int {
+fn model_score(layout: Layout, symbols: [alphabet.Symbol]) -> Int {
   var total = 0, last: (Int, Int)? = none
   for symbol in symbols {
     stroke = layout.symbols.find(symbol) else panic("every symbol is on a key")
@@ -24,9 +28,9 @@ fn model_score(layout: Layout, symbols: [Symbol]) -> Int {
 
 // Spaces are dropped at the ends and in runs, so this puts them only between other symbols.
 fn random_writing(edit rng: random.Rng, size: Size) -> Writing {
-  var symbols = List<Symbol>()
+  var symbols = List<alphabet.Symbol>()
   while symbols.size < size {
-    symbol = Symbol(rng.below(32))
+    symbol = alphabet.Symbol(rng.below(32))
     is_inside = 0 < symbols.size < size - 1 and symbols.last() != alphabet.space
     if symbol != alphabet.space or is_inside { symbols.push(symbol) }
   }
@@ -44,7 +48,7 @@ test "every pair of strokes has the plain penalty" {
   for a in 0..32 {
     for b in 0..32 {
       (first, second) = (Stroke(a), Stroke(b))
-      expect penalty(place_of(first), place_of(second)) == comfort.penalty(first, second)
+      expect penalties[move(places[first], places[second])] == comfort.penalty(first, second)
     }
   }
 }
@@ -71,6 +75,12 @@ test "one awkward pair is charged once, wherever it falls" {
 
 test "the worst pair in every lane overflows nothing" {
   expect score(Layout.alphabetical(), Writing("ay".repeat(5000))) == 5000 * (2 + 3) + 9999 * 16
+}
+
+test "a pair that's too common for one passage" {
+  repeats = digest.base + each(-1, 0, 1)
+  expect score(Layout.alphabetical(), Writing("ay".repeat(repeats)))
+    == repeats * (2 + 3) + (2 * repeats - 1) * 16
 }
 
 type Length = Int where 0 <= it <= 4 * batch_size

@@ -3,9 +3,12 @@ import text_search
 import unicode
 import ./alphabet
 import ./alphabet { Symbol }
+import ./digest
+import ./digest { Passage }
 
 pub type Writing {
   pub readonly symbols: List<Symbol>,
+  pub readonly passages: List<Passage>,  // What the scorer reads in place of the symbols.
   pub readonly counts: [Size; alphabet.size],  // How often each symbol occurs.
   pub readonly keyless_count: Size,  // The characters that have no key, apart from white space.
 }
@@ -29,7 +32,10 @@ pub fn Writing.new(text: Str) -> Writing {
 
   var counts = [Size(0); alphabet.size]
   for symbol in symbols { counts[symbol] += 1 }
-  Writing { symbols, counts, keyless_count }
+  var pairs = [Size(0); digest.pair_count]
+  for at in 1..symbols.size { pairs[digest.pair_index(symbols[at - 1], symbols[at])] += 1 }
+  passages = if symbols.first() is some(opening) { digest.condense(opening, pairs) } else { [] }
+  Writing { symbols, passages, counts, keyless_count }
 }
 
 pub fn Writing.letter_count(self) -> Int { @counts[..alphabet.space].sum() }

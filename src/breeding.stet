@@ -1,12 +1,12 @@
 // A population of layouts. In each generation the more comfortable ones have children, and the best
 // of the parents and children together live on.
 import random { Rng }
+import ./brood
+import ./brood { Brood, Candidate }
 import ./layout { Layout }
 import ./score { score }
 import ./variation
 import ./writing { Writing }
-
-pub data Candidate { layout: Layout, score: Int }
 
 pub type PopulationSize = Int where it >= 2
 
@@ -41,24 +41,33 @@ pub fn Population.advance(edit self, edit rng: Rng) {
   claim score(@best().layout, @writing) <= score((old self).best().layout, old @writing)
   claim identical(@writing, old @writing)
 
-  // All of the chance is drawn here, in order, so that a seed repeats on any machine.
-  var children = List<Layout>()
-  for _ in 0..@size { children.push(@conceive(edit rng)) }
-  @members = survivors(@members + judge(children, @writing), @size)
-  @tried_count += children.size
+  newcomers = @find_newcomers(edit rng)
+  if not newcomers.is_empty() {
+    @members = survivors(@members + judge(newcomers, @writing), @size)
+  }
+
+  @tried_count += @size
 }
 
-fn Population.conceive(self, edit rng: Rng) -> Layout {
-  mother = @choose_parent(edit rng)
-  father = @choose_parent(edit rng)
-  var child = variation.cross(mother, father, edit rng)
-  variation.mutate(edit child, edit rng)
-  child
+// Scores a generation of children, and returns the few that might live on.
+fn Population.find_newcomers(self, edit rng: Rng) -> List<Layout> {
+  var newcomers = List<Layout>(), litter = Brood {}
+  for born in 0..@size by brood.max_size {
+    litter.draw(min(@size - born, brood.max_size), @members.size, edit rng)
+    litter.score(@members, @writing.passages)
+    for i in 0..litter.size {
+      if @has_room_for(litter.scores[i]) { newcomers.push(litter.matings[i].child(@members)) }
+    }
+  }
+
+  newcomers
 }
 
-// Returns the better of two members that are picked at random.
-fn Population.choose_parent(self, edit rng: Rng) -> Layout {
-  @members[min(rng.below(@members.size), rng.below(@members.size))].layout
+// Whether a child with this score would survive, if it were the only one.
+inline fn Population.has_room_for(self, total: Int) -> Bool {
+  if @members.size >= @size and total >= @members[@members.size - 1].score { return false }
+  at = @members.partition_point(member => member.score < total)
+  at == @members.size or @members[at].score != total
 }
 
 fn judge(layouts: [Layout], writing: Writing) -> List<Candidate> {

@@ -1,4 +1,6 @@
 import ./comfort
+import ./keyboard { Finger, Stroke }
+import ./variation { Mutation, Part, Variation }
 
 const pangram = "The quick brown fox jumps over the lazy dog."
 
@@ -21,6 +23,48 @@ test "by a plain count, the best layout never gets worse" (
     expect population.tried_count == size * (generation + 1)
     last = best.score
   }
+}
+
+// A generation the plain way, in which every child is made and sorted in among the members.
+fn Population.plain_advance(edit self, edit rng: Rng) {
+  var children = List<Layout>()
+  for _ in 0..@size {
+    mother = @members[min(rng.below(@members.size), rng.below(@members.size))].layout
+    father = @members[min(rng.below(@members.size), rng.below(@members.size))].layout
+    fingers = [Finger.all[rng.below(4)], Finger.all[rng.below(4)]]
+    a = Stroke(rng.below(32))
+    b = Stroke((a + rng.between(1, 31)) % 32)
+    part: Part = match rng.below(20) {
+      0 => :column
+      1 => :row
+      2..=5 => :key
+      else => :character
+    }
+
+    children.push(Variation { fingers, mutation: Mutation { part, a, b } }.child(mother, father))
+  }
+
+  @members = survivors(@members + judge(children, @writing), @size)
+  @tried_count += @size
+}
+
+type SomeLayouts = Size where 2 <= it <= 2 * brood.max_size + 5
+
+test "the same layouts live on as when every child is made" (
+  seed: u32,
+  size: SomeLayouts,
+  text: Text,
+) {
+  var rng = random.new(seed)
+  var population = Population(Writing(each(text, pangram)), size, edit rng)
+  var plain = copy population, plain_rng = copy rng
+  for _ in 0..4 {
+    population.advance(edit rng)
+    plain.plain_advance(edit plain_rng)
+    expect population.members == plain.members
+  }
+
+  expect rng.next() == plain_rng.next()
 }
 
 fn bred_score(text: Str, generations: Int) -> Int {

@@ -4,8 +4,11 @@ import ./alphabet { Symbol }
 import ./keyboard
 import ./keyboard { Stroke }
 
+// The stroke that types each symbol.
+pub type Strokes = [Stroke; alphabet.size]
+
 pub type Layout {
-  pub readonly strokes: [Stroke; alphabet.size],          // Indexed by symbol.
+  pub readonly strokes: Strokes,
   pub readonly symbols: [Symbol; keyboard.stroke_count],  // Indexed by stroke.
 }
   // Every character is typed by its own stroke, and by no other.

@@ -9,7 +9,7 @@ import ./digest
 import ./digest { Passage, block_size }
 import ./keyboard
 import ./keyboard { Stroke, stroke_count }
-import ./layout { Layout }
+import ./layout { Layout, Strokes }
 import ./writing { Writing }
 
 // Rows differ by at most 3 either way, so no two moves have the same difference, even modulo 64.
@@ -40,23 +40,27 @@ fn by_move() -> [i8; 64] {
 
 inline fn move(from: u8, to: u8) -> u8 { (to -% from) & 63 }
 
-pub simd fn score(layout: Layout, writing: Writing) -> Int {
+pub fn score(layout: Layout, writing: Writing) -> Int {
   tested claim result == comfort.plain_score(layout, writing.symbols)
 
-  score_strokes(layout.strokes, writing.passages)
+  var scores = [0; group_size]
+  score_all([layout.strokes; group_size], writing.passages, edit scores)
+  scores[0]
 }
 
-// `strokes` is indexed by symbol, as in a Layout.
-pub inline fn score_strokes(strokes: [Stroke; alphabet.size], passages: [Passage]) -> Int {
-  var symbol_places = [u8(0); alphabet.size], symbol_efforts = [u8(0); alphabet.size]
-  for k in 0..alphabet.size { symbol_places[k] = places[strokes[k]] }
-  for k in 0..alphabet.size { symbol_efforts[k] = efforts[strokes[k]] }
-  var total = 0
-  for passage in passages {
-    total = total * digest.base + score_passage(symbol_places, symbol_efforts, passage)
-  }
+// Layouts are scored this many at a time, which share the work of reading each block.
+pub const group_size = 4
 
-  total
+pub simd fn score_all(layouts: [Strokes], passages: [Passage], edit scores: [Int]) {
+  require layouts.size == scores.size, layouts.size % group_size == 0
+
+  scores.fill(0)
+  for passage in passages {
+    for at in 0..layouts.size by group_size {
+      parts = score_passage(layouts[at..at + group_size], passage)
+      for i in 0..group_size { scores[at + i] = scores[at + i] * digest.base + parts[i] }
+    }
+  }
 }
 
 // A passage has each pair at most once, with a weight below the base, so its sums can't wrap.
@@ -66,30 +70,46 @@ claim every stroke: Stroke {
 
 const sum_lanes = block_size / 4
 
-inline fn score_passage(
-  symbol_places: [u8; alphabet.size],
-  symbol_efforts: [u8; alphabet.size],
-  passage: Passage,
-) -> i32 {
-  var low = [i32(0); sum_lanes], high = [i32(0); sum_lanes], before = [u8(0); block_size]
-  for k in 0..sum_lanes {
-    low[k] = passage.uses[k] *% i32(symbol_efforts[k])
-      +% passage.uses[sum_lanes + k] *% i32(symbol_efforts[sum_lanes + k])
+inline fn score_passage(group: [Strokes], passage: Passage) -> [i32; group_size] {
+  require group.size == group_size
+
+  var low = [[i32(0); sum_lanes]; group_size], high = [[i32(0); sum_lanes]; group_size]
+
+  // A layout's places are written twice, since a table that fills a vector is quicker to read.
+  var symbol_places = [[u8(0); block_size]; group_size], before = [[u8(0); block_size]; group_size]
+  for i in 0..group_size {
+    var symbol_efforts = [u8(0); alphabet.size]
+    for k in 0..block_size { symbol_places[i][k] = places[group[i][k % alphabet.size]] }
+    for k in 0..alphabet.size { symbol_efforts[k] = efforts[group[i][k]] }
+    for k in 0..block_size {
+      before[i][k] = symbol_places[i][passage.start[k] % block_size]
+    }
+
+    for k in 0..sum_lanes {
+      low[i][k] = passage.uses[k] *% i32(symbol_efforts[k])
+        +% passage.uses[sum_lanes + k] *% i32(symbol_efforts[sum_lanes + k])
+    }
   }
 
-  for k in 0..block_size { before[k] = symbol_places[passage.start[k]] }
   for block in passage.blocks {
-    var current = [u8(0); block_size], charges = [i8(0); block_size]
-    for k in 0..block_size { current[k] = symbol_places[block.symbols[k]] }
-    for k in 0..block_size { charges[k] = penalties[move(before[k], current[k])] }
-    add_products(edit low, block.low, charges)
-    add_products(edit high, block.high, charges)
-    before = current
+    for i in 0..group_size {
+      var current = [u8(0); block_size], charges = [i8(0); block_size]
+      for k in 0..block_size { current[k] = symbol_places[i][block.symbols[k] % block_size] }
+      for k in 0..block_size { charges[k] = penalties[move(before[i][k], current[k])] }
+      add_products(edit low[i], block.low, charges)
+      add_products(edit high[i], block.high, charges)
+      before[i] = current
+    }
   }
 
-  var total: i32 = 0
-  for k in 0..sum_lanes { total +%= low[k] +% (high[k] <<% 8) }
-  total
+  var totals = [i32(0); group_size]
+  for i in 0..group_size {
+    var total: i32 = 0
+    for k in 0..sum_lanes { total +%= low[i][k] +% (high[i][k] <<% 8) }
+    totals[i] = total
+  }
+
+  totals
 }
 
 // The four products have to be added in one expression, to become one instruction.

@@ -9,10 +9,39 @@ pub fn shuffled(edit rng: Rng) -> Layout {
   layout
 }
 
-// The child is its mother, with one or two of its father's columns.
-pub fn cross(mother: Layout, father: Layout, edit rng: Rng) -> Layout {
-  fingers = [any_finger(edit rng), any_finger(edit rng)]
-  inherit(mother, father, fingers)
+// What a mutation exchanges two of. `bits` are the bits of a stroke that say which one it's in.
+pub table Part | bits: Stroke {
+  character    | 0b11_11_1
+  key          | 0b11_11_0
+  row          | 0b11_00_0
+  column       | 0b00_11_0
+}
+
+// It's usually two characters, and now and then two keys, two columns or two rows.
+const part_odds = {
+  var odds = [Part.character; 20]
+  odds[..6].copy_from([:column, :row, :key, :key, :key, :key])
+  odds
+}
+
+// Exchanges the part that has stroke a with the one that has b.
+pub data Mutation { part: Part, a: Stroke, b: Stroke }
+
+// How a child differs from its mother. It takes one or two of its father's columns, and mutates.
+pub data Variation { fingers: [Finger; 2], mutation: Mutation }
+
+// `below(n)` is a random number from 0 to n - 1.
+pub inline fn Variation.draw(below: fn(Int) -> Int) -> Variation {
+  fingers = [Finger.all[below(Finger.all.size)], Finger.all[below(Finger.all.size)]]
+  a = Stroke(below(stroke_count))
+  b = Stroke((a + 1 + below(stroke_count - 1)) % stroke_count)
+  Variation { fingers, mutation: Mutation { part: part_odds[below(part_odds.size)], a, b } }
+}
+
+pub fn Variation.child(self, mother: Layout, father: Layout) -> Layout {
+  var child = inherit(mother, father, @fingers)
+  mutate(edit child, @mutation)
+  child
 }
 
 // Whatever the father's characters displace moves to the strokes that they had in the mother.
@@ -27,19 +56,17 @@ fn inherit(mother: Layout, father: Layout, fingers: [Finger]) -> Layout {
   child
 }
 
-// Exchanges two characters, or now and then two keys, two columns or two rows.
-pub fn mutate(edit layout: Layout, edit rng: Rng) {
-  a = Stroke(rng.below(stroke_count))
-  b = Stroke((a + rng.between(1, stroke_count - 1)) % stroke_count)
-  match rng.below(20) {
-    0 => for row in Row.all {
+fn mutate(edit layout: Layout, mutation: Mutation) {
+  (a, b) = (mutation.a, mutation.b)
+  match mutation.part {
+    :column => for row in Row.all {
       exchange_keys(edit layout, (row, finger_of(a)), (row, finger_of(b)))
     }
-    1 => for finger in Finger.all {
+    :row => for finger in Finger.all {
       exchange_keys(edit layout, (row_of(a), finger), (row_of(b), finger))
     }
-    2..=5 => exchange_keys(edit layout, (row_of(a), finger_of(a)), (row_of(b), finger_of(b)))
-    else => layout.exchange(a, b)
+    :key => exchange_keys(edit layout, (row_of(a), finger_of(a)), (row_of(b), finger_of(b)))
+    :character => layout.exchange(a, b)
   }
 }
 
@@ -48,5 +75,3 @@ fn exchange_keys(edit layout: Layout, a: (Row, Finger), b: (Row, Finger)) {
     layout.exchange(stroke_at(a.0, a.1, press), stroke_at(b.0, b.1, press))
   }
 }
-
-fn any_finger(edit rng: Rng) -> Finger { Finger.all[rng.below(Finger.all.size)] }

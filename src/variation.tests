@@ -14,17 +14,17 @@ test "a child has its father's columns, and its mother's strokes where they're s
   }
 }
 
-test "a layout crossed with itself is unchanged" (seed: u32) {
+test "a layout crossed with itself is unchanged" (seed: u32, fingers: [Finger; 2]) {
   var rng = random.new(seed)
   parent = shuffled(edit rng)
-  expect cross(parent, parent, edit rng) == parent
+  expect inherit(parent, parent, fingers) == parent
 }
 
 test "a mutation moves two characters, two keys or two lines of keys, and seldom nothing" {
   var rng = random.new(1), by_moved = Map<Int, Int>()
   for _ in 0..1000 {
     var layout = Layout.alphabetical()
-    mutate(edit layout, edit rng)
+    mutate(edit layout, Variation.draw(n => rng.below(n)).mutation)
     var moved = 0
     for stroke, symbol in layout.symbols { moved += Int(symbol != stroke) }
     by_moved.increment(moved)

@@ -13,11 +13,11 @@ test "by a plain count, the best layout never gets worse" (
 ) {
   var rng = random.new(seed)
   var population = Population(Writing(text), size, edit rng)
-  var last = comfort.plain_score(Layout.alphabetical(), population.writing.symbols)
+  var last = comfort.plain_score(Layout.alphabetical(), population.writing.symbols())
   for generation in 1..=6 {
     population.advance(edit rng)
     best = population.best()
-    expect best.score == comfort.plain_score(best.layout, population.writing.symbols)
+    expect best.score == comfort.plain_score(best.layout, population.writing.symbols())
     expect best.score <= last
     expect population.members.size <= size
     expect population.tried_count == size * (generation + 1)

@@ -18,7 +18,8 @@ pub data ClumsyWord {
 // Ranks by penalty per stroke, so that a word isn't clumsy just for being long. Among equals, the
 // more common word comes first, and then the one that's first in the alphabet.
 pub fn clumsiest(layout: Layout, writing: Writing, count: Size) -> List<ClumsyWord> {
-  var words = word_uses(writing.symbols).filter_map((word, uses) => assess(layout, word, uses))
+  var words =
+    word_uses(writing.pieces.flatten()).filter_map((word, uses) => assess(layout, word, uses))
   words.sort_by(word => (-word.penalty_per_stroke(), -word.uses, word.spelling[..]))
   words.truncate(count)
   words

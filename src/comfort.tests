@@ -1,7 +1,7 @@
 import ./writing { Writing }
 
 // The alphabetical layout's rows are ab cd ef gh, ij kl mn op, qr st uv wx and yz ␣. ,' ?-
-fn score_of(text: Str) -> Int { plain_score(Layout.alphabetical(), Writing(text).symbols) }
+fn score_of(text: Str) -> Int { plain_score(Layout.alphabetical(), Writing(text).symbols()) }
 
 test "a stroke costs its row, its finger and its press" {
   expect ["", "i", "k", "m", "o"].map(text => score_of(text)) == [0, 0, 0, 1, 2]

@@ -1,5 +1,6 @@
 // The command line: reads the writing, and prints what's made of it.
 import cli
+import cores
 import io
 import random { Rng }
 import system
@@ -7,9 +8,11 @@ import ./breeding { Population, PopulationSize }
 import ./clumsy
 import ./drawing
 import ./layout { Layout }
+import ./piece
+import ./piece { Piece }
 import ./sample
 import ./score { score }
-import ./writing { Writing }
+import ./writing { Draft, Writing }
 
 // Breeds a layout for a sixteen-key keyboard that suits your writing.
 data Options {
@@ -34,9 +37,36 @@ table Unusable | message: Str {
   no_letters   | "the writing has no letters from a to z"
 }
 
+const piece_bytes = 64 * 1024
+
+// Returns the next part of the input that ends in white space, or all that's left.
+fn next_piece(edit input: io.Reader) -> List<u8>? {
+  var wanted = piece_bytes
+  loop {
+    available = input.fill(wanted)
+    if available == 0 { return none }
+    size = if available < wanted { available } else { piece.whole_size(input.buffered()[..wanted]) }
+    if size is some(whole) {
+      bytes = copy input.buffered()[..whole]
+      input.skip(whole)
+      return bytes
+    }
+
+    wanted *= 2
+  }
+}
+
 fn read_writing(file: cli.FileOrDash) -> Writing {
-  bytes = io.reader_or_stdin(file.path()).read_all()
-  writing = Writing(bytes.utf8() else fail Unusable.not_utf8)
+  (draft, _) = cores.fold_stream(
+    io.reader_or_stdin(file.path()),
+    next_piece,
+    :in_order,
+    Draft {},
+    bytes => Piece.read(bytes) else fail Unusable.not_utf8,
+    (edit so_far, take next) => so_far.add(next),
+  )
+
+  writing = draft.finish()
   if writing.letter_count() == 0 { fail Unusable.no_letters }
   writing
 }

@@ -58,6 +58,17 @@ test "writing that can't be used is refused" with scenarios {
   })
 }
 
+test "writing of several pieces is read to its end" with scenarios {
+  with_tool(() => {
+    long = each("ab ", "ab").repeat(piece_bytes + 1)
+    expect run_command("- -g 0 -p 2", input: long).stdout.starts_with("Read 131,074 letters.")
+
+    write_file("spoiled", concat([long, [u8(0xe9)]]))
+    expect run_command("spoiled")
+      == CommandResult { exit_code: 1, stderr: "keybreed: the writing isn't UTF-8 text\n" }
+  })
+}
+
 test "with no file, a sample is made up" with scenarios {
   with_tool(() => {
     expect run_command("-g 0 -p 2").stdout.starts_with("Made up 100,")

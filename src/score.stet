@@ -41,7 +41,7 @@ fn by_move() -> [i8; 64] {
 inline fn move(from: u8, to: u8) -> u8 { (to -% from) & 63 }
 
 pub fn score(layout: Layout, writing: Writing) -> Int {
-  tested claim result == comfort.plain_score(layout, writing.symbols)
+  tested claim result == comfort.plain_score(layout, writing.symbols())
 
   var scores = [0; group_size]
   score_all([layout.strokes; group_size], writing.passages, edit scores)

@@ -36,12 +36,12 @@ fn random_writing(edit rng: random.Rng, size: Size) -> Writing {
   }
 
   writing = Writing(alphabet.spell(symbols))
-  expect writing.symbols.size == size
+  expect writing.symbols().size == size
   writing
 }
 
 fn expect_exact(layout: Layout, writing: Writing) {
-  expect score(layout, writing) == model_score(layout, writing.symbols)
+  expect score(layout, writing) == model_score(layout, writing.symbols())
 }
 
 test "every pair of strokes has the plain penalty" {

@@ -1,4 +1,9 @@
-fn typed(text: Str) -> Text { alphabet.spell(Writing(text).symbols) }
+import sim
+import text_search
+import unicode
+import ./piece
+
+fn typed(text: Str) -> Text { alphabet.spell(Writing(text).symbols()) }
 
 test "case and accents are ignored" {
   expect typed("Naïve CAFÉ, cafe\u{301}?") == "naive cafe, cafe?"
@@ -21,3 +26,99 @@ test "letters and characters with no key are counted" {
 }
 
 test "what was typed reads back the same" (text: Text) { expect typed(typed(text)) == typed(text) }
+
+// Reads a character at a time. Returns the symbols, and how many characters have no key.
+fn plain_read(text: Str) -> (List<Symbol>, Size) {
+  var symbols = List<Symbol>(), keyless_count: Size = 0, is_space_due = false
+  for character in text_search.fold(text).chars {
+    if character.is_space() {
+      is_space_due = true
+    } else if alphabet.symbol_of(character) is some(symbol) {
+      if is_space_due and not symbols.is_empty() { symbols.push(space) }
+      symbols.push(symbol)
+      is_space_due = false
+    } else if not unicode.is_default_ignorable(character) {
+      keyless_count += 1
+      is_space_due = true
+    }
+  }
+
+  (symbols, keyless_count)
+}
+
+// Reads the text in pieces of up to `piece_bytes`, where it can be cut that small.
+fn expect_plain(text: Str, piece_bytes: Size = 1 << 20) {
+  var draft = Draft {}, rest = text.bytes
+  while not rest.is_empty() {
+    size = piece.whole_size(rest.first_items(piece_bytes)) else rest.size
+    draft.add(Piece.read(rest[..size]) else panic("a character was cut"))
+    rest = rest[size..]
+  }
+
+  writing = draft.finish()
+  (symbols, keyless_count) = plain_read(text)
+  expect writing.symbols() == symbols
+  expect writing.keyless_count == keyless_count
+  var counts = [Size(0); alphabet.size], pairs = [Size(0); digest.pair_count]
+  for at, symbol in symbols {
+    counts[symbol] += 1
+    if at > 0 { pairs[pair_index(symbols[at - 1], symbol)] += 1 }
+  }
+
+  expect writing.counts == counts
+  if symbols.first() is some(opening) { expect writing.passages == digest.condense(opening, pairs) }
+}
+
+const fragments: List<Text> = [
+  "the",
+  "Quick",
+  "x",
+  " ",
+  " ",
+  "  ",
+  "\r\n",
+  ", ",
+  "'",
+  "-",
+  "1984",
+  "@[`\{",
+  "é",
+  "ß",
+  "ﬃ",
+  "’",
+  "“",
+  "\u{301}",
+  "\u{ad}",
+  "\u{a0}",
+  "\u{85}",
+  "и",
+  "\u{306}",
+  "хР",
+  "東京",
+  "😀",
+]
+
+test "any mix of characters, cut anywhere, is read the plain way" (count: u8, piece_bytes: u8) {
+  text = List.filled_by(count, _ => sim.one_of(fragments)).join("")
+  trace(text)
+  expect_plain(text)
+  expect_plain(text, piece_bytes)
+}
+
+test "any text is read the plain way" (text: Text) { expect_plain(text) }
+
+test "every ASCII character is read the plain way, in a block and after one" {
+  ascii = List.filled_by(128, byte => "e{Char(u8(byte))}\u{306}").join("")
+  expect_plain(ascii)
+  expect_plain(ascii.replace("\u{306}", "") + "x".repeat(64))
+}
+
+test "a character that isn't ASCII may fall in any lane" {
+  expect_plain("{"a;".repeat(70).first_bytes(each(0..=130))}é{"b!".repeat(40)}")
+}
+
+test "bytes that aren't UTF-8 are refused, wherever they are" {
+  bad: List<u8> =
+    each([0xe9], [0x80], [0xe2, 0x80], [0xc3, 0xa9, 0xa9], [0xc0, 0xaf], [0xed, 0xa0, 0x80])
+  expect Piece.read(concat(["a".repeat(each(0, 63, 64)), bad, "b".repeat(each(0, 70))])) is none
+}

@@ -5,6 +5,7 @@ import ./alphabet { Symbol }
 import ./comfort
 import ./keyboard { Stroke, finger_of, row_of }
 import ./layout { Layout }
+import ./shortlist
 import ./writing { Writing }
 
 pub data ClumsyWord {
@@ -18,28 +19,17 @@ pub data ClumsyWord {
 // Ranks by penalty per stroke, so that a word isn't clumsy just for being long. Among equals, the
 // more common word comes first, and then the one that's first in the alphabet.
 pub fn clumsiest(layout: Layout, writing: Writing, count: Size) -> List<ClumsyWord> {
-  var words =
-    word_uses(writing.pieces.flatten()).filter_map((word, uses) => assess(layout, word, uses))
+  rank(layout, shortlist.contenders(layout, writing, count), count)
+}
+
+fn rank(layout: Layout, candidates: shortlist.WordUses, count: Size) -> List<ClumsyWord> {
+  var words = candidates.filter_map((word, uses) => assess(layout, word, uses))
   words.sort_by(word => (-word.penalty_per_stroke(), -word.uses, word.spelling[..]))
   words.truncate(count)
   words
 }
 
-fn ClumsyWord.penalty_per_stroke(self) -> F64 { F64(@penalty) / F64(@spelling.size) }
-
-// A word is a run of letters, with any apostrophes that are inside it.
-fn word_uses(symbols: [Symbol]) -> Map<List<Symbol>, Int> {
-  var uses = Map<List<Symbol>, Int>()
-  for run in symbols.split_where(
-    symbol => not (alphabet.is_letter(symbol) or symbol == alphabet.apostrophe)
-  ) {
-    first = run.find_where(alphabet.is_letter) else continue
-    last = run.find_last_where(alphabet.is_letter) else continue
-    uses.increment(run[first..last + 1])
-  }
-
-  uses
-}
+fn ClumsyWord.penalty_per_stroke(self) -> F64 { shortlist.per_stroke(@penalty, @spelling.size) }
 
 // Returns none for a word that has no penalty.
 fn assess(layout: Layout, word: [Symbol], uses: Int) -> ClumsyWord? {

@@ -1,3 +1,8 @@
+import random
+import ./piece { Piece }
+import ./variation
+import ./writing { Draft }
+
 // The alphabetical layout's rows are ab cd ef gh, ij kl mn op, qr st uv wx and yz ␣. ,' ?-
 fn ranked(text: Str, count: Size = 10) -> List<ClumsyWord> {
   clumsiest(Layout.alphabetical(), Writing(text), count)
@@ -37,4 +42,56 @@ test "the table names each word's worst pair, and why" {
     kin                           1        1         0.3  in: a roll toward the little finger
 
     """
+}
+
+// Counts every word.
+fn plain_word_uses(symbols: [Symbol]) -> shortlist.WordUses {
+  var uses = Map<List<Symbol>, Int>()
+  for run in symbols.split_where(
+    symbol => not (alphabet.is_letter(symbol) or symbol == alphabet.apostrophe)
+  ) {
+    first = run.find_where(alphabet.is_letter) else continue
+    last = run.find_last_where(alphabet.is_letter) else continue
+    uses.increment(run[first..last + 1])
+  }
+
+  uses
+}
+
+fn expect_plain(layout: Layout, pieces: [Text], count: Size) {
+  var draft = Draft {}
+  for text in pieces { draft.add(Piece.read(text) else panic("a Text is UTF-8")) }
+  writing = draft.finish()
+  expect clumsiest(layout, writing, count)
+    == rank(layout, plain_word_uses(writing.symbols()), count)
+}
+
+test "the words are those that counting every word finds" (seed: u32) {
+  // Few letters and few words make for ties and repeats.
+  var rng = random.new(seed)
+  letters = rng.sample("abcdefghijklmnopqrstuvwxyz''".bytes, rng.between(2, 8))
+  words = List.filled_by(rng.between(1, 40), _ => {
+    size = rng.between(1, [3, 8, 20, 80][rng.below(4)])
+    List.filled_by(size, _ => letters[rng.below(letters.size)]).utf8_lossy()
+  })
+
+  pieces = List.filled_by(rng.between(1, 6), _ => {
+    List
+      .filled_by(rng.below(60), _ => words[rng.below(words.size)] + [" ", "-", ".  "][rng.below(3)])
+      .join("")
+  })
+
+  trace(pieces)
+  expect_plain(variation.shuffled(edit rng), pieces, rng.below(12))
+}
+
+test "a word that only ties with the bar is counted, wherever it falls in a window" {
+  // Both have exactly 8 per stroke, and the second is the more common.
+  word = each("by", "'by'")
+  expect spellings("ya{" ".repeat(each(1..=128))}{word} {word}", count: 1) == "by"
+}
+
+test "a long word is found when its clumsiness is all at its start" {
+  word = "ay".repeat(each(4, 8, 40)) + "z".repeat(each(0, 7, 8, 9, 16))
+  expect_plain(Layout.alphabetical(), ["hai {"i ".repeat(50)}{word}"], 1)
 }

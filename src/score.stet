@@ -40,6 +40,18 @@ fn by_move() -> [i8; 64] {
 
 inline fn move(from: u8, to: u8) -> u8 { (to -% from) & 63 }
 
+// The penalty for a move from one place to another.
+pub inline fn penalty(from: u8, to: u8) -> i8 { penalties[move(from, to)] }
+
+// Each symbol's place. They're written twice, since a table that fills a vector is quicker to read.
+pub type Places = [u8; block_size]
+
+pub inline fn places_of(strokes: Strokes) -> Places {
+  var found = [u8(0); block_size]
+  for k in 0..block_size { found[k] = places[strokes[k % alphabet.size]] }
+  found
+}
+
 pub fn score(layout: Layout, writing: Writing) -> Int {
   tested claim result == comfort.plain_score(layout, writing.symbols())
 
@@ -74,12 +86,10 @@ inline fn score_passage(group: [Strokes], passage: Passage) -> [i32; group_size]
   require group.size == group_size
 
   var low = [[i32(0); sum_lanes]; group_size], high = [[i32(0); sum_lanes]; group_size]
-
-  // A layout's places are written twice, since a table that fills a vector is quicker to read.
   var symbol_places = [[u8(0); block_size]; group_size], before = [[u8(0); block_size]; group_size]
   for i in 0..group_size {
     var symbol_efforts = [u8(0); alphabet.size]
-    for k in 0..block_size { symbol_places[i][k] = places[group[i][k % alphabet.size]] }
+    symbol_places[i] = places_of(group[i])
     for k in 0..alphabet.size { symbol_efforts[k] = efforts[group[i][k]] }
     for k in 0..block_size {
       before[i][k] = symbol_places[i][passage.start[k] % block_size]
@@ -95,7 +105,7 @@ inline fn score_passage(group: [Strokes], passage: Passage) -> [i32; group_size]
     for i in 0..group_size {
       var current = [u8(0); block_size], charges = [i8(0); block_size]
       for k in 0..block_size { current[k] = symbol_places[i][block.symbols[k] % block_size] }
-      for k in 0..block_size { charges[k] = penalties[move(before[i][k], current[k])] }
+      for k in 0..block_size { charges[k] = penalty(before[i][k], current[k]) }
       add_products(edit low[i], block.low, charges)
       add_products(edit high[i], block.high, charges)
       before[i] = current

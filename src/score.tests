@@ -48,7 +48,7 @@ test "every pair of strokes has the plain penalty" {
   for a in 0..32 {
     for b in 0..32 {
       (first, second) = (Stroke(a), Stroke(b))
-      expect penalties[move(places[first], places[second])] == comfort.penalty(first, second)
+      expect penalty(place_of(first), place_of(second)) == comfort.penalty(first, second)
     }
   }
 }

@@ -1,9 +1,12 @@
 // A population of layouts. In each generation the more comfortable ones have children, and the best
 // of the parents and children together live on.
+import parallel
 import random { Rng }
 import ./brood
 import ./brood { Brood, Candidate }
 import ./layout { Layout }
+import ./leaps
+import ./leaps { Lanes, lane_count }
 import ./score { score }
 import ./variation
 import ./writing { Writing }
@@ -15,6 +18,7 @@ pub type Population {
   size: PopulationSize,
   members: List<Candidate>,       // The most comfortable come first.
   pub readonly tried_count: Int,  // The layouts that have been scored so far.
+  changed_at: Int,                // What `tried_count` was after the members last changed.
 } where members.size > 0
   // Each member's score is its own.
   claim every member in @members { member.score == score(member.layout, @writing) }
@@ -27,7 +31,7 @@ pub fn Population.new(take writing: Writing, size: PopulationSize, edit rng: Rng
   var layouts: List<Layout> = [Layout.alphabetical()]
   for _ in 1..size { layouts.push(variation.shuffled(edit rng)) }
   members = survivors(judge(layouts, writing), size)
-  Population { writing, size, members, tried_count: size }
+  Population { writing, size, members, tried_count: size, changed_at: size }
 }
 
 pub fn Population.best(self) -> Candidate {
@@ -42,11 +46,88 @@ pub fn Population.advance(edit self, edit rng: Rng) {
   claim identical(@writing, old @writing)
 
   newcomers = @find_newcomers(edit rng)
-  if not newcomers.is_empty() {
+  @tried_count += @size
+  if newcomers.is_empty() { return }
+  @changed_at = @tried_count
+  if newcomers.size > max_insertions {
     @members = survivors(@members + judge(newcomers, @writing), @size)
+  } else {
+    for layout in newcomers { @admit(Candidate { layout, score: score(layout, @writing) }) }
+  }
+}
+
+// With more newcomers than this, it's quicker to sort them in.
+const max_insertions = 16
+
+// Does what `survivors` would with one more candidate.
+fn Population.admit(edit self, newcomer: Candidate) {
+  at = @members.find_where(member => member.score >= newcomer.score) else @members.size
+  if at < @members.size and @members[at].score == newcomer.score { return }
+  @members.insert(at, newcomer)
+  @members.truncate(@size)
+}
+
+// Looking ahead pays once this many children in a row have changed nothing.
+const min_settled = 512
+
+// Has the effect of calling `advance` this many times. Once the members have settled, generation
+// after generation has the same parents, so many generations can be scored at once.
+pub fn Population.advance_by(edit self, generations: Size, edit rng: Rng) {
+  // The best layout never gets worse, on the same writing.
+  claim score(@best().layout, @writing) <= score((old self).best().layout, old @writing)
+  claim identical(@writing, old @writing)
+
+  var left = generations
+  while left > 0 {
+    settled = @tried_count - @changed_at
+    if settled >= min_settled {
+      // The square root balances the cost of each look against the work that a change wastes.
+      ahead = min(left, (32 * settled.isqrt()).ceil_div(@size))
+      quiet = @count_hopeless(ahead * @size, rng) / @size
+      leaps.skip(edit rng, quiet * @size * brood.roll_count)
+      @tried_count += quiet * @size
+      left -= quiet
+      if quiet == ahead { continue }
+    }
+
+    @advance(edit rng)
+    left -= 1
+  }
+}
+
+// Each part has to leap to its own place in the random numbers, so more of them are slower.
+const part_count = 4
+
+// Scores the next `limit` children of these members on several cores, and returns how many come
+// before the first that might live on.
+fn Population.count_hopeless(self, limit: Size, rng: Rng) -> Size {
+  lane_size = limit.ceil_div(part_count * lane_count).round_up(brood.per_lane)
+  firsts = parallel.filled_by(
+    part_count,
+    part => @first_hopeful(rng, part * lane_count * lane_size, lane_size) else limit,
+  )
+
+  min(firsts.min() else limit, limit)
+}
+
+// Scores `lane_size` children in each lane, from child number `start` on. Returns the number of the
+// first that might live on, or of an earlier one if the draws can't be trusted.
+fn Population.first_hopeful(self, rng: Rng, start: Size, lane_size: Size) -> Size? {
+  var draws = [Size(0); lane_count]
+  for lane, edit count in draws { count = (start + lane * lane_size) * brood.roll_count }
+  var lanes = Lanes(rng, draws), litter = Brood {}, first: Size? = none
+  for born in 0..lane_size by brood.per_lane {
+    if not litter.draw_lanes(@members.size, edit lanes) { return start }
+    litter.score(@members, @writing.passages)
+    for i, total in litter.scores {
+      if @has_room_for(total) {
+        number = start + i % lane_count * lane_size + born + i / lane_count
+        first = min(first else number, number)
+      }
+    }
   }
 
-  @tried_count += @size
+  first
 }
 
 // Scores a generation of children, and returns the few that might live on.
@@ -56,7 +137,7 @@ fn Population.find_newcomers(self, edit rng: Rng) -> List<Layout> {
     litter.draw(min(@size - born, brood.max_size), @members.size, edit rng)
     litter.score(@members, @writing.passages)
     for i in 0..litter.size {
-      if @has_room_for(litter.scores[i]) { newcomers.push(litter.matings[i].child(@members)) }
+      if @has_room_for(litter.scores[i]) { newcomers.push(litter.mating(i).child(@members)) }
     }
   }
 

@@ -67,6 +67,42 @@ test "the same layouts live on as when every child is made" (
   expect rng.next() == plain_rng.next()
 }
 
+fn expect_plain_after(take population: Population, generations: Size, take rng: Rng) {
+  var plain = copy population, plain_rng = copy rng
+  population.advance_by(generations, edit rng)
+  for _ in 0..generations { plain.plain_advance(edit plain_rng) }
+  expect population.members == plain.members
+  expect population.tried_count == plain.tried_count
+  expect rng.next() == plain_rng.next()
+}
+
+// Has the population look ahead at once, though its members may not have settled at all.
+fn Population.pretend_settled(edit self) { @changed_at = @tried_count - min_settled }
+
+test "looking ahead skips no generation that changes the members" (seed: u32, size: FewLayouts) {
+  var rng = random.new(seed)
+  var population = Population(Writing(each("a", "the end")), size, edit rng)
+  population.advance_by(rng.below(100), edit rng)
+  population.pretend_settled()
+  expect_plain_after(population, rng.below(40), rng)
+}
+
+test "a run that settles by itself ends as the plain one does" {
+  var rng = random.new(1)
+  var population = Population(Writing("tea"), each(3, 32, 33), edit rng)
+  expect_plain_after(population, 4000 / population.size, rng)
+}
+
+test "looking ahead gives way when the generator turns a draw down" {
+  var rng = random.new(1)
+  var population = Population(Writing("a"), 3, edit rng)
+  population.advance_by(200, edit rng)
+  population.pretend_settled()
+
+  // This state's first draw is 0, which can't be used to choose fairly among three.
+  expect_plain_after(population, 5, Rng.from_stand_in((1, 0, 2, 3)) else panic("it isn't zeros"))
+}
+
 fn bred_score(text: Str, generations: Int) -> Int {
   var rng = random.new(1)
   var population = Population(Writing(text), 16, edit rng)

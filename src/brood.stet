@@ -1,13 +1,15 @@
 // Chooses parents for a few children at a time, and scores those children. Few of them will live
 // on, so none is made into a Layout here.
-import hint
 import random { Rng }
 import cpu/simd512
+import ./alphabet
 import ./digest { Passage }
 import ./layout { Layout, Strokes }
+import ./leaps { Lanes, lane_count }
 import ./score { group_size, score_all }
 import ./twins
 import ./twins { Twin }
+import ./variation
 import ./variation { Variation }
 
 pub data Candidate { layout: Layout, score: Int }
@@ -23,34 +25,80 @@ inline fn Mating.twin(self, members: [Candidate]) -> Twin {
   Twin { mother: members[@mother].layout, father: members[@father].layout, change: @change }
 }
 
-// Each parent is the better of two members that are picked at random. `below(n)` is a random
-// number from 0 to n - 1.
-pub inline fn Mating.draw(member_count: Size, below: fn(Int) -> Int) -> Mating {
-  mother = min(below(member_count), below(member_count))
-  father = min(below(member_count), below(member_count))
-  Mating { mother, father, change: Variation.draw(below) }
+// A mating is decided by this many random numbers, or *rolls*.
+pub const roll_count = 4 + variation.roll_count
+type Roll = Int where 0 <= it < roll_count
+
+// Calls `f` with each roll in turn, and the number that it has to be below. This isn't a loop, so
+// that the compiler sees each bound.
+inline fn each_roll(member_count: Size, f: fn(Roll, Size)) {
+  f(0, member_count)
+  f(1, member_count)
+  f(2, member_count)
+  f(3, member_count)
+  f(4, variation.roll_bounds[0])
+  f(5, variation.roll_bounds[1])
+  f(6, variation.roll_bounds[2])
+  f(7, variation.roll_bounds[3])
+  f(8, variation.roll_bounds[4])
 }
 
 pub const max_size = 32
 pub type BroodSize = Int where 0 <= it <= max_size
 
-// Only the first `size` of each array count.
+// Each array has a column for each child, and only the first `size` of them count.
 pub data Brood {
   size: BroodSize = 0,
-  matings: [Mating; max_size] = [Mating.draw(1, _ => 0); max_size],
-  children: [Strokes; max_size] = [Layout.alphabetical().strokes; max_size],
+  rolls: [[Size; max_size]; roll_count] = [[0; max_size]; roll_count],
+  children: [Strokes; max_size] = [[0; alphabet.size]; max_size],
   scores: [Int; max_size] = [0; max_size],
 }
 
-pub fn Brood.draw(edit self, size: BroodSize, member_count: Size, edit rng: Rng) {
+// Each parent is the better of two members that are picked at random.
+pub inline fn Brood.mating(self, i: Size) -> Mating {
+  require i < max_size
+
+  Mating {
+    mother: min(@rolls[0][i], @rolls[1][i]),
+    father: min(@rolls[2][i], @rolls[3][i]),
+    change: Variation.of(roll => @rolls[4 + roll][i]),
+  }
+}
+
+pub simd fn Brood.draw(edit self, size: BroodSize, member_count: Size, edit rng: Rng) {
   require member_count > 0
 
-  // By itself, and with a copy of the generator, the loop keeps its state in registers.
-  hint.no_inline()
+  // With a copy of the generator, the loop keeps its state in registers.
   var local = rng
-  for i in 0..size { @matings[i] = Mating.draw(member_count, n => local.below(n)) }
+  for i in 0..size {
+    each_roll(member_count, (roll, bound) => { @rolls[roll][i] = local.below(bound) })
+  }
+
   rng = local
   @size = size
+}
+
+// The matings that a whole brood takes from each lane.
+pub const per_lane = max_size / lane_count
+
+// Mating i comes from lane `i % lane_count`. Returns false, rarely, if the matings may not be the
+// ones that `draw` would give.
+pub simd fn Brood.draw_lanes(edit self, member_count: Size, edit lanes: Lanes) -> Bool {
+  require member_count > 0
+
+  simd512.enable()
+  members = u32.of(member_count) else return false
+  var local = lanes
+  for turn in 0..per_lane {
+    each_roll(members, (roll, bound) => {
+      row = local.below(u32(bound))
+      for lane in 0..lane_count { @rolls[roll][turn * lane_count + lane] = row[lane] }
+    })
+  }
+
+  lanes = local
+  @size = max_size
+  lanes.is_exact()
 }
 
 pub simd fn Brood.score(edit self, members: [Candidate], passages: [Passage]) {
@@ -60,7 +108,7 @@ pub simd fn Brood.score(edit self, members: [Candidate], passages: [Passage]) {
   size = @size.round_up(group_size)
   for i in 0..size by 2 {
     (@children[i], @children[i + 1]) =
-      twins.strokes_of(@matings[i].twin(members), @matings[i + 1].twin(members))
+      twins.strokes_of(@mating(i).twin(members), @mating(i + 1).twin(members))
   }
 
   score_all(@children[..size], passages, edit @scores[..size])

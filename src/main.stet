@@ -85,13 +85,15 @@ fn print_source(writing: Writing, is_sample: Bool, seed: u64) {
 
 fn breed(edit population: Population, generations: Size, edit rng: Rng) {
   Console.print("\ngeneration  best score")
-  for generation in 0..=generations {
-    if generation > 0 { population.advance(edit rng) }
-    if generation == generations or generation % generations.ceil_div(progress_lines) == 0 {
-      best = population.best().score
-      Console.print("{generation.with_commas().pad_start(10)}{best.with_commas().pad_start(12)}")
-      _ = Stdout.flush()
-    }
+  var generation: Size = 0
+  loop {
+    best = population.best().score
+    Console.print("{generation.with_commas().pad_start(10)}{best.with_commas().pad_start(12)}")
+    _ = Stdout.flush()
+    if generation == generations { return }
+    step = min(generations.ceil_div(progress_lines), generations - generation)
+    population.advance_by(step, edit rng)
+    generation += step
   }
 }
 

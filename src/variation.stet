@@ -30,12 +30,23 @@ pub data Mutation { part: Part, a: Stroke, b: Stroke }
 // How a child differs from its mother. It takes one or two of its father's columns, and mutates.
 pub data Variation { fingers: [Finger; 2], mutation: Mutation }
 
-// `below(n)` is a random number from 0 to n - 1.
-pub inline fn Variation.draw(below: fn(Int) -> Int) -> Variation {
-  fingers = [Finger.all[below(Finger.all.size)], Finger.all[below(Finger.all.size)]]
-  a = Stroke(below(stroke_count))
-  b = Stroke((a + 1 + below(stroke_count - 1)) % stroke_count)
-  Variation { fingers, mutation: Mutation { part: part_odds[below(part_odds.size)], a, b } }
+// A variation is decided by a random number below each of these.
+pub const roll_count = 5
+
+pub const roll_bounds: [Size; roll_count] = [
+  Finger.all.size,
+  Finger.all.size,
+  stroke_count,
+  stroke_count - 1,
+  part_odds.size,
+]
+
+// `roll(i)` is the number that's below `roll_bounds[i]`.
+pub inline fn Variation.of(roll: fn(Size) -> Size) -> Variation {
+  fingers = [Finger.all[roll(0)], Finger.all[roll(1)]]
+  a = Stroke(roll(2))
+  b = Stroke((a + 1 + roll(3)) % stroke_count)
+  Variation { fingers, mutation: Mutation { part: part_odds[roll(4)], a, b } }
 }
 
 pub fn Variation.child(self, mother: Layout, father: Layout) -> Layout {

@@ -24,7 +24,7 @@ test "a mutation moves two characters, two keys or two lines of keys, and seldom
   var rng = random.new(1), by_moved = Map<Int, Int>()
   for _ in 0..1000 {
     var layout = Layout.alphabetical()
-    mutate(edit layout, Variation.draw(n => rng.below(n)).mutation)
+    mutate(edit layout, Variation.of(i => rng.below(roll_bounds[i])).mutation)
     var moved = 0
     for stroke, symbol in layout.symbols { moved += Int(symbol != stroke) }
     by_moved.increment(moved)

@@ -1,5 +1,4 @@
 import random
-import ./piece { Piece }
 import ./variation
 import ./writing { Draft }
 
@@ -59,8 +58,8 @@ fn plain_word_uses(symbols: [Symbol]) -> shortlist.WordUses {
 }
 
 fn expect_plain(layout: Layout, pieces: [Text], count: Size) {
-  var draft = Draft {}
-  for text in pieces { draft.add(Piece.read(text) else panic("a Text is UTF-8")) }
+  var draft = Draft()
+  for text in pieces { draft.append(Draft.read(text) else panic("a Text is UTF-8")) }
   writing = draft.finish()
   expect clumsiest(layout, writing, count)
     == rank(layout, plain_word_uses(writing.symbols()), count)

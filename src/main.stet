@@ -9,7 +9,6 @@ import ./clumsy
 import ./drawing
 import ./layout { Layout }
 import ./piece
-import ./piece { Piece }
 import ./sample
 import ./score { score }
 import ./writing { Draft, Writing }
@@ -37,15 +36,16 @@ table Unusable | message: Str {
   no_letters   | "the writing has no letters from a to z"
 }
 
-const piece_bytes = 64 * 1024
+// A core takes about this much of the input at a time.
+const batch_bytes = 32 * 1024
 
 // Returns the next part of the input that ends in white space, or all that's left.
-fn next_piece(edit input: io.Reader) -> List<u8>? {
-  var wanted = piece_bytes
+fn next_batch(edit input: io.Reader) -> List<u8>? {
+  var wanted = batch_bytes
   loop {
     available = input.fill(wanted)
     if available == 0 { return none }
-    size = if available < wanted { available } else { piece.whole_size(input.buffered()[..wanted]) }
+    size = if available < wanted { available } else { piece.first_size(input.buffered(), wanted) }
     if size is some(whole) {
       bytes = copy input.buffered()[..whole]
       input.skip(whole)
@@ -56,17 +56,25 @@ fn next_piece(edit input: io.Reader) -> List<u8>? {
   }
 }
 
-fn read_writing(file: cli.FileOrDash) -> Writing {
+fn read_batch(bytes: [u8]) -> Draft { Draft.read(bytes) else fail Unusable.not_utf8 }
+
+fn read_draft(take input: io.Reader) -> Draft {
+  // One batch isn't worth starting the other cores for.
+  if input.fill(batch_bytes) < batch_bytes { return read_batch(input.buffered()) }
   (draft, _) = cores.fold_stream(
-    io.reader_or_stdin(file.path()),
-    next_piece,
+    input,
+    next_batch,
     :in_order,
-    Draft {},
-    bytes => Piece.read(bytes) else fail Unusable.not_utf8,
-    (edit so_far, take next) => so_far.add(next),
+    Draft(),
+    bytes => read_batch(bytes),
+    (edit so_far, take later) => so_far.append(later),
   )
 
-  writing = draft.finish()
+  draft
+}
+
+fn read_writing(file: cli.FileOrDash) -> Writing {
+  writing = read_draft(io.reader_or_stdin(file.path())).finish()
   if writing.letter_count() == 0 { fail Unusable.no_letters }
   writing
 }

@@ -58,9 +58,9 @@ test "writing that can't be used is refused" with scenarios {
   })
 }
 
-test "writing of several pieces is read to its end" with scenarios {
+test "writing of several batches is read to its end" with scenarios {
   with_tool(() => {
-    long = each("ab ", "ab").repeat(piece_bytes + 1)
+    long = each("ab ", "ab").repeat(2 * batch_bytes + 1)
     expect run_command("- -g 0 -p 2", input: long).stdout.starts_with("Read 131,074 letters.")
 
     write_file("spoiled", concat([long, [u8(0xe9)]]))

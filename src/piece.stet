@@ -9,22 +9,11 @@ import ./alphabet { Symbol }
 import ./digest
 import ./digest { PairCounts, block_size }
 
-pub data Piece {
-  // Each gap is left as one or more spaces, and there's one at each end.
-  symbols: List<Symbol>,
-  pairs: PairCounts,
-  keyless_count: Size,  // The characters that have no key, apart from white space.
-}
-
-// Returns the size of the longest piece that these bytes start with, if more bytes may follow them.
-pub fn whole_size(bytes: [u8]) -> Size? {
-  bytes.find_last_where(byte => byte.is_space()).map(at => at + 1)
-}
-
-// Returns none unless the bytes are UTF-8.
-pub fn Piece.read(bytes: [u8]) -> Piece? {
-  (symbols, keyless_count) = try transcribe(bytes)
-  Piece { pairs: count_pairs(symbols), symbols, keyless_count }
+// Returns the size of the first piece: the longest within `limit` bytes, or else the shortest
+// beyond it. Returns none if there's no white space to end one.
+pub fn first_size(bytes: [u8], limit: Size) -> Size? {
+  before = bytes.first_items(limit).find_last_where(byte => byte.is_space())
+  (before else bytes.find_where(byte => byte.is_space())).map(at => at + 1)
 }
 
 // A character's *code* is its symbol. One that has no key is typed as a space, and has this added.
@@ -53,9 +42,12 @@ inline fn ascii_code(byte: u8) -> u8 {
   if letter < 26 { letter } else if byte < 64 { low_code } else { keyless + alphabet.space }
 }
 
-// Returns the symbols, and how many characters have no key.
-fn transcribe(bytes: [u8]) -> (List<Symbol>, Size)? {
-  var symbols = List.filled(bytes.size + 2, alphabet.space)
+// Replaces `symbols` with the piece's. Each gap is left as one or more spaces, and there's one at
+// each end. Returns how many characters have no key, apart from white space, or none unless the
+// bytes are UTF-8.
+pub fn transcribe(bytes: [u8], edit symbols: List<Symbol>) -> Size? {
+  symbols.clear()
+  symbols.push(alphabet.space)
   var at: Size = 0, size: Size = 1, keyless_count: Size = 0
   while at < bytes.size {
     symbols.grow_to(size + bytes.size - at, alphabet.space)
@@ -78,7 +70,7 @@ fn transcribe(bytes: [u8]) -> (List<Symbol>, Size)? {
 
   symbols.truncate(size)
   symbols.push(alphabet.space)
-  (symbols, keyless_count)
+  keyless_count
 }
 
 // Goes as far as the bytes are ASCII, and returns how far that is and how many of them have no key.
@@ -117,7 +109,7 @@ simd fn transcribe_ascii(bytes: [u8], edit symbols: [Symbol]) -> (Size, Size) {
 const stretch = 256
 type PairIndex = u16 where it < digest.pair_count
 
-simd fn count_pairs(symbols: [Symbol]) -> PairCounts {
+pub simd fn count_pairs(symbols: [Symbol]) -> PairCounts {
   var counts = [Size(0); digest.pair_count], pairs = [PairIndex(0); stretch], at: Size = 0
   while at + stretch < symbols.size {
     for k in 0..stretch {

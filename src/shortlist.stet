@@ -7,6 +7,7 @@ import ./alphabet
 import ./alphabet { Symbol }
 import ./digest { block_size }
 import ./layout { Layout }
+import ./packed { Packed }
 import ./score
 import ./writing { Writing }
 
@@ -74,9 +75,10 @@ fn Shortlist.add_last_word(edit self, places: score.Places, symbols: [Symbol]) {
 const reach = 16
 const stride = block_size - reach - 1
 
-fn Shortlist.add_piece(edit self, places: score.Places, piece: [Symbol]) {
-  var symbols = List.filled(reach + piece.size + block_size, alphabet.space)
-  symbols[reach..reach + piece.size].copy_from(piece)
+fn Shortlist.add_piece(edit self, places: score.Places, piece: Packed) {
+  var symbols = List.filled(reach, alphabet.space)
+  piece.unpack(edit symbols)
+  symbols.grow_by(block_size, alphabet.space)
   var at: Size = 0
   while next_window(places, symbols, at, Bar(@bar().to_int_clamped(0, max_bar)))
       is some((start, found)) {

@@ -3,10 +3,11 @@ import ./alphabet
 import ./alphabet { Symbol, space }
 import ./digest
 import ./digest { PairCounts, Passage, pair_index }
-import ./piece { Piece }
+import ./packed { Packed }
+import ./piece
 
 pub type Writing {
-  pub readonly pieces: List<List<Symbol>>,  // Each gap is one or more spaces, as in a Piece.
+  pub readonly pieces: List<Packed>,  // Each gap is one or more spaces.
   pub readonly passages: List<Passage>,  // What the scorer reads in place of the symbols.
   pub readonly counts: [Size; alphabet.size],  // How often each symbol is typed.
   pub readonly keyless_count: Size,  // The characters that have no key, apart from white space.
@@ -15,9 +16,7 @@ pub type Writing {
 // Case and accents are ignored. A run of white space and characters that have no key is typed as
 // one space, or as nothing at the start or the end.
 pub fn Writing.new(text: Str) -> Writing {
-  var draft = Draft {}
-  draft.add(Piece.read(text) else panic("a Str is UTF-8"))
-  draft.finish()
+  (Draft.read(text) else panic("a Str is UTF-8")).finish()
 }
 
 pub fn Writing.letter_count(self) -> Int { @counts[..space].sum() }
@@ -25,40 +24,72 @@ pub fn Writing.letter_count(self) -> Int { @counts[..space].sum() }
 // Everything that's typed, in order. This is what a score is defined on.
 pub fn Writing.symbols(self) -> List<Symbol> {
   var typed = List<Symbol>(), is_space_due = false
-  for piece in @pieces {
-    for symbol in piece {
-      if symbol != space {
-        if is_space_due and not typed.is_empty() { typed.push(space) }
-        typed.push(symbol)
-      }
-
-      is_space_due = symbol == space
+  for symbol in unpack(@pieces) {
+    if symbol != space {
+      if is_space_due and not typed.is_empty() { typed.push(space) }
+      typed.push(symbol)
     }
+
+    is_space_due = symbol == space
   }
 
   typed
 }
 
-// The pieces that have been read so far.
-pub data Draft {
-  pieces: List<List<Symbol>> = [],
-  pairs: PairCounts = [0; digest.pair_count],
+fn unpack(pieces: [Packed]) -> List<Symbol> {
+  var symbols = List<Symbol>()
+  for packed in pieces { packed.unpack(edit symbols) }
+  symbols
+}
+
+fn is_not_space(symbol: Symbol) -> Bool { symbol != space }
+
+// Some of the writing, with white space or nothing on each side of it.
+pub type Draft {
+  pieces: List<Packed> = [],                   // Each has more than spaces.
+  pairs: PairCounts = [0; digest.pair_count],  // Each piece is counted with a space at each end.
   keyless_count: Size = 0,
 }
 
-pub fn Draft.add(edit self, take piece: Piece) {
-  for pair, count in piece.pairs { @pairs[pair] += count }
-  @keyless_count += piece.keyless_count
-  if piece.symbols.any(symbol => symbol != space) { @pieces.push(take piece.symbols) }
+pub fn Draft.new() -> Draft { Draft {} }
+
+// Returns none unless the bytes are UTF-8. Small pieces need little room to be worked on.
+pub fn Draft.read(bytes: [u8], piece_bytes: Size = 8192) -> Draft? {
+  var draft = Draft {}, rest = bytes, symbols = List<Symbol>()
+  while not rest.is_empty() {
+    size = if rest.size <= piece_bytes {
+      rest.size
+    } else {
+      piece.first_size(rest, piece_bytes) else rest.size
+    }
+
+    draft.keyless_count += try piece.transcribe(rest[..size], edit symbols)
+    rest = rest[size..]
+    if symbols.any(is_not_space) {
+      add_counts(edit draft.pairs, piece.count_pairs(symbols))
+      draft.pieces.push(Packed.of(edit symbols))
+    }
+  }
+
+  draft
+}
+
+pub fn Draft.append(edit self, take later: Draft) {
+  add_counts(edit @pairs, later.pairs)
+  @keyless_count += later.keyless_count
+  @pieces.append(take later.pieces)
+}
+
+simd fn add_counts(edit counts: PairCounts, more: PairCounts) {
+  for pair, count in more { counts[pair] += count }
 }
 
 pub fn Draft.finish(take self) -> Writing {
   var pairs = @pairs, counts = [Size(0); alphabet.size], passages = List<Passage>()
-
-  // Each gap is typed as one space, and the two at the ends aren't typed at all.
-  pairs[pair_index(space, space)] = 0
-  if @pieces.first()?.first_where(symbol => symbol != space) is some(opening)
-      and @pieces.last()?.last_where(symbol => symbol != space) is some(closing) {
+  if unpack(@pieces.first_items(1)).first_where(is_not_space) is some(opening)
+      and unpack(@pieces.last_items(1)).last_where(is_not_space) is some(closing) {
+    // Each gap is typed as one space, and the two at the ends aren't typed at all.
+    pairs[pair_index(space, space)] = 0
     pairs[pair_index(space, opening)] -= 1
     pairs[pair_index(closing, space)] -= 1
     counts[opening] = 1

@@ -1,7 +1,6 @@
 import sim
 import text_search
 import unicode
-import ./piece
 
 fn typed(text: Str) -> Text { alphabet.spell(Writing(text).symbols()) }
 
@@ -48,14 +47,7 @@ fn plain_read(text: Str) -> (List<Symbol>, Size) {
 
 // Reads the text in pieces of up to `piece_bytes`, where it can be cut that small.
 fn expect_plain(text: Str, piece_bytes: Size = 1 << 20) {
-  var draft = Draft {}, rest = text.bytes
-  while not rest.is_empty() {
-    size = piece.whole_size(rest.first_items(piece_bytes)) else rest.size
-    draft.add(Piece.read(rest[..size]) else panic("a character was cut"))
-    rest = rest[size..]
-  }
-
-  writing = draft.finish()
+  writing = (Draft.read(text, piece_bytes) else panic("a character was cut")).finish()
   (symbols, keyless_count) = plain_read(text)
   expect writing.symbols() == symbols
   expect writing.keyless_count == keyless_count
@@ -105,6 +97,14 @@ test "any mix of characters, cut anywhere, is read the plain way" (count: u8, pi
   expect_plain(text, piece_bytes)
 }
 
+test "drafts are joined by a space" (texts: List<Text>) {
+  var draft = Draft()
+  for text in texts { draft.append(Draft.read(text) else panic("a Text is UTF-8")) }
+  (joined, whole) = (draft.finish(), Writing(texts.join(" ")))
+  expect joined.symbols() == whole.symbols() and joined.passages == whole.passages
+  expect joined.counts == whole.counts and joined.keyless_count == whole.keyless_count
+}
+
 test "any text is read the plain way" (text: Text) { expect_plain(text) }
 
 test "every ASCII character is read the plain way, in a block and after one" {
@@ -120,5 +120,5 @@ test "a character that isn't ASCII may fall in any lane" {
 test "bytes that aren't UTF-8 are refused, wherever they are" {
   bad: List<u8> =
     each([0xe9], [0x80], [0xe2, 0x80], [0xc3, 0xa9, 0xa9], [0xc0, 0xaf], [0xed, 0xa0, 0x80])
-  expect Piece.read(concat(["a".repeat(each(0, 63, 64)), bad, "b".repeat(each(0, 70))])) is none
+  expect Draft.read(concat(["a".repeat(each(0, 63, 64)), bad, "b".repeat(each(0, 70))])) is none
 }

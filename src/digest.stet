@@ -24,7 +24,10 @@ pub data Block { symbols: [Symbol; block_size], low: [u8; block_size], high: [u8
 pub data Passage {
   start: [Symbol; block_size],  // What comes before the first block.
   blocks: List<Block>,
-  uses: [i32; alphabet.size],  // How many times to charge for each symbol's own effort.
+
+  // Each symbol's own effort is charged `low_uses + 256 * high_uses` times.
+  low_uses: [i16; alphabet.size],
+  high_uses: [i16; alphabet.size],
 }
 
 // Counts are written in this base, with a passage for each digit. Prose needs a second one from
@@ -45,7 +48,7 @@ pub fn condense(opening: Symbol, take counts: PairCounts) -> List<Passage> {
   }
 
   // Every other stroke was counted as the end of a pair.
-  passages[0].uses[opening] += 1
+  passages[0].low_uses[opening] += 1
   passages.reverse()
   passages
 }
@@ -59,7 +62,8 @@ fn passage_for(weights: [u16; pair_count]) -> Passage {
   var passage = Passage {
     start: [0; block_size],
     blocks: List.filled(strip_size, empty),
-    uses: [0; alphabet.size],
+    low_uses: [0; alphabet.size],
+    high_uses: [0; alphabet.size],
   }
 
   for at, step in steps[1..] {
@@ -69,7 +73,8 @@ fn passage_for(weights: [u16; pair_count]) -> Passage {
     block.symbols[lane] = step.symbol
     block.low[lane] = u8(step.weight % 256)
     block.high[lane] = u8(step.weight / 256)
-    passage.uses[step.symbol] += step.weight
+    passage.low_uses[step.symbol] += block.low[lane]
+    passage.high_uses[step.symbol] += block.high[lane]
   }
 
   passage

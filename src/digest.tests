@@ -5,7 +5,10 @@ fn recount(passages: [Passage]) -> (PairCounts, [Int; alphabet.size]) {
   var counts = [Size(0); pair_count], uses = [0; alphabet.size]
   for passage in passages {
     for edit count in counts { count *= base }
-    for symbol, edit count in uses { count = count * base + passage.uses[symbol] }
+    for symbol, edit count in uses {
+      count = count * base + passage.low_uses[symbol] + 256 * Int(passage.high_uses[symbol])
+    }
+
     var before = passage.start
     for block in passage.blocks {
       for lane, symbol in block.symbols {

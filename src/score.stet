@@ -66,11 +66,15 @@ pub const group_size = 4
 pub simd fn score_all(layouts: [Strokes], passages: [Passage], edit scores: [Int]) {
   require layouts.size == scores.size, layouts.size % group_size == 0
 
-  scores.fill(0)
-  for passage in passages {
+  if passages.is_empty() { scores.fill(0) }
+  for digit, passage in passages {
     for at in 0..layouts.size by group_size {
       parts = score_passage(layouts[at..at + group_size], passage)
-      for i in 0..group_size { scores[at + i] = scores[at + i] * digest.base + parts[i] }
+      if digit == 0 {
+        for i in 0..group_size { scores[at + i] = parts[i] }
+      } else {
+        for i in 0..group_size { scores[at + i] = scores[at + i] * digest.base + parts[i] }
+      }
     }
   }
 }
@@ -81,6 +85,7 @@ claim every stroke: Stroke {
 }
 
 const sum_lanes = block_size / 4
+type Sums = [i32; sum_lanes]
 
 inline fn score_passage(group: [Strokes], passage: Passage) -> [i32; group_size] {
   require group.size == group_size
@@ -88,17 +93,15 @@ inline fn score_passage(group: [Strokes], passage: Passage) -> [i32; group_size]
   var low = [[i32(0); sum_lanes]; group_size], high = [[i32(0); sum_lanes]; group_size]
   var symbol_places = [[u8(0); block_size]; group_size], before = [[u8(0); block_size]; group_size]
   for i in 0..group_size {
-    var symbol_efforts = [u8(0); alphabet.size]
+    var symbol_efforts = [i16(0); alphabet.size]
     symbol_places[i] = places_of(group[i])
-    for k in 0..alphabet.size { symbol_efforts[k] = efforts[group[i][k]] }
+    for k in 0..alphabet.size { symbol_efforts[k] = i16(efforts[group[i][k]]) }
     for k in 0..block_size {
       before[i][k] = symbol_places[i][passage.start[k] % block_size]
     }
 
-    for k in 0..sum_lanes {
-      low[i][k] = passage.uses[k] *% i32(symbol_efforts[k])
-        +% passage.uses[sum_lanes + k] *% i32(symbol_efforts[sum_lanes + k])
-    }
+    low[i] = paired_products(passage.low_uses, symbol_efforts)
+    high[i] = paired_products(passage.high_uses, symbol_efforts)
   }
 
   for block in passage.blocks {
@@ -112,22 +115,38 @@ inline fn score_passage(group: [Strokes], passage: Passage) -> [i32; group_size]
     }
   }
 
-  var totals = [i32(0); group_size]
   for i in 0..group_size {
-    var total: i32 = 0
-    for k in 0..sum_lanes { total +%= low[i][k] +% (high[i][k] <<% 8) }
-    totals[i] = total
+    for k in 0..sum_lanes { low[i][k] +%= high[i][k] <<% 8 }
   }
 
-  totals
+  // Four rounds bring each layout's sixteen sums down to one.
+  fours = paired_sums(paired_sums(low[0], low[1]), paired_sums(low[2], low[3]))
+  twos = paired_sums(fours, fours)
+  ones = paired_sums(twos, twos)
+  [ones[0], ones[1], ones[2], ones[3]]
+}
+
+// Adds each two neighbors in `left`, and then in `right`.
+inline fn paired_sums(left: Sums, right: Sums) -> Sums {
+  var both = [i32(0); 2 * sum_lanes], sums = [i32(0); sum_lanes]
+  for k in 0..sum_lanes { both[k] = left[k] }
+  for k in 0..sum_lanes { both[sum_lanes + k] = right[k] }
+  for k in 0..sum_lanes { sums[k] = both[2 * k] +% both[2 * k + 1] }
+  sums
+}
+
+inline fn paired_products(weights: [i16; alphabet.size], charges: [i16; alphabet.size]) -> Sums {
+  var sums = [i32(0); sum_lanes]
+  for k in 0..sum_lanes {
+    sums[k] =
+      i32(weights[2 * k]) * i32(charges[2 * k]) +% i32(weights[2 * k + 1]) * i32(charges[2 * k + 1])
+  }
+
+  sums
 }
 
 // The four products have to be added in one expression, to become one instruction.
-inline fn add_products(
-  edit sums: [i32; sum_lanes],
-  weights: [u8; block_size],
-  charges: [i8; block_size],
-) {
+inline fn add_products(edit sums: Sums, weights: [u8; block_size], charges: [i8; block_size]) {
   for k in 0..sum_lanes {
     sums[k] +%= i32(weights[4 * k]) * i32(charges[4 * k])
       + i32(weights[4 * k + 1]) * i32(charges[4 * k + 1])

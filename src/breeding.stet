@@ -52,7 +52,7 @@ pub fn Population.advance(edit self, edit rng: Rng) {
   if newcomers.size > max_insertions {
     @members = survivors(@members + judge(newcomers, @writing), @size)
   } else {
-    for layout in newcomers { @admit(Candidate { layout, score: score(layout, @writing) }) }
+    for layout in newcomers { @admit(layout) }
   }
 }
 
@@ -60,7 +60,11 @@ pub fn Population.advance(edit self, edit rng: Rng) {
 const max_insertions = 16
 
 // Does what `survivors` would with one more candidate.
-fn Population.admit(edit self, newcomer: Candidate) {
+fn Population.admit(edit self, layout: Layout) {
+  claim @members[0].score <= (old @members)[0].score
+  claim identical(@writing, old @writing)
+
+  newcomer = Candidate { layout, score: score(layout, @writing) }
   at = @members.find_where(member => member.score >= newcomer.score) else @members.size
   if at < @members.size and @members[at].score == newcomer.score { return }
   @members.insert(at, newcomer)
@@ -79,6 +83,9 @@ pub fn Population.advance_by(edit self, generations: Size, edit rng: Rng) {
 
   var left = generations
   while left > 0 {
+    invariant identical(@writing, old @writing)
+    invariant @members[0].score <= (old @members)[0].score
+
     settled = @tried_count - @changed_at
     if settled >= min_settled {
       // The square root balances the cost of each look against the work that a change wastes.

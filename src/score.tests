@@ -83,6 +83,31 @@ test "a pair that's too common for one passage" {
     == repeats * (2 + 3) + (2 * repeats - 1) * 16
 }
 
+test "every pair at once, at the edge of a digit, overflows nothing" {
+  count = each(digest.base - 1, digest.base + 1, digest.base * digest.base - 1)
+  var rng = random.new(1), scores = [0; 2 * group_size]
+  layouts = List.filled_by(scores.size, _ => shuffled(edit rng))
+  passages = digest.condense(0, [count; digest.pair_count])
+  score_all(layouts.map(layout => layout.strokes), passages, edit scores)
+  for i, layout in layouts {
+    var total = model_score(layout, [0])
+    for pair in 0..digest.pair_count {
+      (first, second) = (alphabet.Symbol(pair / 32), alphabet.Symbol(pair % 32))
+      total += count * (model_score(layout, [first, second]) - model_score(layout, [first]))
+    }
+
+    expect scores[i] == total
+  }
+}
+
+test "layouts that are scored together don't affect each other" (seed: u32) {
+  var rng = random.new(seed), scores = [0; 2 * group_size]
+  layouts = List.filled_by(scores.size, _ => shuffled(edit rng))
+  writing = random_writing(edit rng, rng.below(300))
+  score_all(layouts.map(layout => layout.strokes), writing.passages, edit scores)
+  for i, layout in layouts { expect scores[i] == model_score(layout, writing.symbols()) }
+}
+
 type Length = Int where 0 <= it <= 4 * batch_size
 
 test "any layout and any writing" (seed: u32, size: Length) {

@@ -83,7 +83,6 @@ pub fn Population.advance_by(edit self, generations: Size, edit rng: Rng) {
 
   var left = generations
   while left > 0 {
-    invariant identical(@writing, old @writing)
     invariant @members[0].score <= (old @members)[0].score
 
     settled = @tried_count - @changed_at

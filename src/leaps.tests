@@ -1,5 +1,3 @@
-import arrays
-
 fn stepped(take rng: Rng, draws: Size) -> Rng {
   for _ in 0..draws { _ = rng.next() }
   rng
@@ -7,8 +5,9 @@ fn stepped(take rng: Rng, draws: Size) -> Rng {
 
 test "each lane gives the numbers that the generator would" (seed: u64, starts: [u16; lane_count]) {
   rng = random.new(seed)
-  var lanes = Lanes(rng, arrays.map(starts, start => Size(start)))
-  var plain = arrays.map(starts, start => stepped(rng, start))
+  var draws = [Size(0); lane_count]
+  for lane, start in starts { draws[lane] = start }
+  var lanes = Lanes(rng, draws), plain = draws.map(count => stepped(rng, count))
   for n in [1, 4, 20, 31, 32, 1000] {
     numbers = lanes.below(u32(n))
     if not lanes.is_exact() { return }

@@ -52,9 +52,26 @@ In each generation, the better layouts are likelier to be parents. A child takes
 from one parent and the rest from the other, and then swaps two characters, keys, rows or columns.
 The best of the parents and children live on.
 
-Vector instructions map 64 characters at a time to fingers and rows, compare the neighbors and total
-their penalties (src/score.stet). On four cores, a run on 100,000 letters took 0.03 s with AVX-512
-and 0.06 s with AVX2, and one on 80 million took 22 s and 390 MB.
+## How it's fast
+- **Reading.** The cores share the writing in pieces, and count how often each character follows each
+  other (src/writing.stet). The counts become a *digest*, a string of about 900 characters that has
+  each different pair of neighbors once, with the number of times to charge for it (src/digest.stet).
+- **Scoring.** Vector instructions map the digest to fingers and rows 64 characters at a time, compare
+  the neighbors and total their penalties (src/score.stet). So a layout takes about as long to score
+  on a book as on a page.
+- **Breeding.** Every child is crossed and scored in vectors (src/brood.stet), and only the few that
+  might live on are made into layouts. Once the population has settled, four cores score many
+  generations at once, each from its own place in the seed's random numbers (src/leaps.stet).
+- **Clumsy words.** Vector instructions pass over the words that ten others already beat
+  (src/shortlist.stet). For that the writing is kept, at two thirds of a byte for each character.
+
+These were timed on four shared cores with AVX-512. With only AVX2, the second took 44 ms.
+
+| Run | Time | Memory |
+|-|-|-|
+| The made-up sample, with 8,032 layouts | 11 ms | 2.6 MB |
+| A million letters, with 160,032 layouts | 12 ms | 4.5 MB |
+| 80 million letters, with 8,032 layouts | 110 ms | 86 MB |
 
 ## What's proved, and what's tested
 Proved:
@@ -63,9 +80,15 @@ Proved:
   no generation's best is worse than the one before. The score that's kept with a layout is its own.
 
 Only tested:
-- The vector scorer matches a plain stroke-by-stroke count. The tests try every pair of strokes, and
-  writing that ends or turns awkward at the edges of blocks.
+- The vector scorer matches a plain stroke-by-stroke count of the whole writing. The tests try every
+  pair of strokes, counts at the edges of what the digest's lanes hold, and writing that ends or turns
+  awkward at the edges of blocks.
+- No child that should live on is passed over. The tests compare the vector crossing, and looking
+  ahead, with making and sorting every child. Each child that does live on is made and scored again
+  as a layout, so the proofs above don't rest on this.
 - The drawing, the printed scores and the clumsiest words are the winner's. test/recount.py reads
   the drawing from the built program, and works them out again.
-- Breeding really improves the layouts, and a seed repeats a run.
-- Reading the writing, and making up the sample.
+- Breeding really improves the layouts, and a seed repeats a run. test/same_answers.py checks that
+  eight seeded runs print what they did before the program was tuned.
+- Reading the writing, which is compared with reading it a character at a time, and making up the
+  sample.

@@ -1,12 +1,7 @@
 # Notes
 
 ## Open questions
-Do the blocks of letters that SPEC.md has each candidate scored on have to be the writing itself,
-from end to end? I took it that they don't. Each candidate is still scored by mapping blocks to
-fingers and rows, comparing neighbors and totaling their penalties, all with vector instructions.
-But the blocks hold a digest of the writing, which has each different pair of neighbors once, with
-the number of times to charge for it. The scores are the same. Going through the whole writing for
-each candidate took about 3 s for 160,000 layouts on a million letters.
+None.
 
 ## Rules that must always hold
 1. Every letter has exactly one way to be typed, and no way of typing gives two letters.
@@ -15,6 +10,8 @@ each candidate took about 3 s for 160,000 layouts on a million letters.
 3. The best layout never gets worse from one generation to the next.
 4. The keyboard that's drawn is the winner, and the score and the words beside it are its own.
 5. The same writing, options and seed give me the same keyboard again.
+6. A candidate may be scored on a digest of the writing, so long as the mapping, comparing and
+   totaling use vector instructions, and each score is exactly the plain count of the whole writing.
 
 ## Other rules
 - Case and accents are ignored, so É is typed as e, and ß as ss. A curly apostrophe is a straight one.

@@ -14,7 +14,13 @@ None.
    totaling use vector instructions, and each score is exactly the plain count of the whole writing.
 
 ## Other rules
-- Case and accents are ignored, so É is typed as e, and ß as ss. A curly apostrophe is a straight one.
+- Case and accents are ignored, so É is typed as e, and ß as ss. A ligature is typed as its letters,
+  and a full-width character as the ordinary one.
+- These are typed as `'`, and no others: `'` itself, the curly ‘ and ’ (U+2018, U+2019), the modifier
+  letters ʻ and ʼ (U+02BB, U+02BC), the prime ′ (U+2032) and the full-width ＇ (U+FF07). Double quotes
+  and the backtick have no key.
+- These are typed as `-`, and no others: `-` itself, the hyphens ‐ and ‑ (U+2010, U+2011), the figure,
+  en and em dashes ‒ – — (U+2012 to U+2014), the minus − (U+2212) and the full-width － (U+FF0D).
 - A run of white space and characters with no key, such as digits, is typed as one space, or as
   nothing at either end of the writing. The run says how many characters had no key.
 - Invisible characters, such as a soft hyphen, are dropped.

@@ -9,6 +9,34 @@ test "case and accents are ignored" {
   expect typed("Don’t") == "don't"
 }
 
+// These are NOTES.md's lists. They rest on text_search.fold, which a later Stet may change.
+const apostrophes = "'\u{2bb}\u{2bc}\u{2018}\u{2019}\u{2032}\u{ff07}"
+const dashes = "-\u{2010}\u{2011}\u{2012}\u{2013}\u{2014}\u{2212}\u{ff0d}"
+
+test "each listed apostrophe and dash is typed as the plain one" {
+  expect typed(apostrophes) == "'".repeat(7)
+  expect typed(dashes) == "-".repeat(8)
+}
+
+test "no other character in Unicode is typed as an apostrophe or a dash" {
+  plane = each(0..17)
+  var others = ""
+  for code in plane << 16..(plane + 1) << 16 {
+    character = Char.of(u32(code)) else continue
+    if not (apostrophes.chars.has(character) or dashes.chars.has(character)) {
+      others.push_char(character)
+    }
+  }
+
+  spelled = typed(others)
+  expect not spelled.has('\'') and not spelled.has('-')
+}
+
+test "a ligature is its letters, and a full-width character is the ordinary one" {
+  expect typed("Straße Æsop œuvre ﬃ") == "strasse aesop oeuvre ffi"
+  expect typed("Ｏｋ，ｓｏ．．？") == "ok,so..?"
+}
+
 test "a run of gaps is one space, and there's none at either end" {
   expect typed("  one \r\n\ttwo\u{a0}three (4) five!\n") == "one two three five"
   expect typed(each("", " \n", "1984", "привет")) == ""

@@ -1,7 +1,7 @@
 // What each stroke and each pair of strokes costs, and the plain way to add them up.
 import ./alphabet { Symbol }
 import ./keyboard { Finger, Press, Row, Stroke, finger_of, press_of, row_of }
-import ./layout { Layout }
+import ./layout { Layout, Strokes }
 
 table row_effort(row: Row) -> u8 {
   :top    => 2
@@ -21,8 +21,12 @@ table press_effort(press: Press) -> u8 {
   :hold => 4
 }
 
+pub const max_effort = 9
+
 // What a stroke costs, whatever comes before it.
 pub fn effort(stroke: Stroke) -> u8 {
+  claim result <= max_effort
+
   row_effort(row_of(stroke)) + finger_effort(finger_of(stroke)) + press_effort(press_of(stroke))
 }
 
@@ -51,6 +55,22 @@ pub fn penalty(first: Stroke, second: Stroke) -> u8 {
   distance = (Int(row_of(second)) - Int(row_of(first))).abs()
   if step == 0 and distance == 0 { return same_key_penalty }
   finger_penalty(step) + row_penalty(distance)
+}
+
+pub spec fn effort_of(strokes: Strokes, symbol: Symbol) -> Int {
+  opaque
+
+  claim 0 <= result <= max_effort
+
+  effort(strokes[symbol])
+}
+
+pub spec fn penalty_of(strokes: Strokes, first: Symbol, second: Symbol) -> Int {
+  opaque
+
+  claim 0 <= result <= max_penalty
+
+  penalty(strokes[first], strokes[second])
 }
 
 // Counts stroke by stroke. A lower score is more comfortable.

@@ -6,7 +6,7 @@ fn recount(passages: [Passage]) -> (PairCounts, [Int; alphabet.size]) {
   for passage in passages {
     for edit count in counts { count *= base }
     for symbol, edit count in uses {
-      count = count * base + passage.low_uses[symbol] + 256 * Int(passage.high_uses[symbol])
+      count = count * base + passage.uses.low[symbol] + 256 * Int(passage.uses.high[symbol])
     }
 
     var before = passage.start

@@ -100,8 +100,8 @@ inline fn score_passage(group: [Strokes], passage: Passage) -> [i32; group_size]
       before[i][k] = symbol_places[i][passage.start[k] % block_size]
     }
 
-    low[i] = paired_products(passage.low_uses, symbol_efforts)
-    high[i] = paired_products(passage.high_uses, symbol_efforts)
+    low[i] = paired_products(passage.uses.low, symbol_efforts)
+    high[i] = paired_products(passage.uses.high, symbol_efforts)
   }
 
   for block in passage.blocks {
@@ -135,7 +135,10 @@ inline fn paired_sums(left: Sums, right: Sums) -> Sums {
   sums
 }
 
-inline fn paired_products(weights: [i16; alphabet.size], charges: [i16; alphabet.size]) -> Sums {
+inline fn paired_products(
+  weights: [digest.UseCount; alphabet.size],
+  charges: [i16; alphabet.size],
+) -> Sums {
   var sums = [i32(0); sum_lanes]
   for k in 0..sum_lanes {
     sums[k] =

@@ -73,6 +73,13 @@ fn plain_read(text: Str) -> (List<Symbol>, Size) {
   (symbols, keyless_count)
 }
 
+// A passage has no `==`, since some of its fields are only for proofs. These are all the others.
+fn contents(
+  passages: [Passage],
+) -> List<([Symbol; digest.block_size], List<digest.Block>, digest.Uses)> {
+  passages.map(passage => (passage.start, passage.blocks, passage.uses))
+}
+
 // Reads the text in pieces of up to `piece_bytes`, where it can be cut that small.
 fn expect_plain(text: Str, piece_bytes: Size = 1 << 20) {
   writing = (Draft.read(text, piece_bytes) else panic("a character was cut")).finish()
@@ -86,7 +93,9 @@ fn expect_plain(text: Str, piece_bytes: Size = 1 << 20) {
   }
 
   expect writing.counts == counts
-  if symbols.first() is some(opening) { expect writing.passages == digest.condense(opening, pairs) }
+  if symbols.first() is some(opening) {
+    expect contents(writing.passages) == contents(digest.condense(opening, pairs))
+  }
 }
 
 const fragments: List<Text> = [
@@ -129,7 +138,8 @@ test "drafts are joined by a space" (texts: List<Text>) {
   var draft = Draft()
   for text in texts { draft.append(Draft.read(text) else panic("a Text is UTF-8")) }
   (joined, whole) = (draft.finish(), Writing(texts.join(" ")))
-  expect joined.symbols() == whole.symbols() and joined.passages == whole.passages
+  expect joined.symbols() == whole.symbols()
+  expect contents(joined.passages) == contents(whole.passages)
   expect joined.counts == whole.counts and joined.keyless_count == whole.keyless_count
 }
 

@@ -73,10 +73,22 @@ pub spec fn penalty_of(strokes: Strokes, first: Symbol, second: Symbol) -> Int {
   penalty(strokes[first], strokes[second])
 }
 
+// What `plain_score` gives, for proofs about writing of any length.
+pub spec fn plain_count(strokes: Strokes, symbols: [Symbol]) -> Int {
+  last = symbols.last() else return 0
+  earlier = symbols[..symbols.size - 1]
+  pair = if earlier.last() is some(before) { penalty_of(strokes, before, last) } else { 0 }
+  plain_count(strokes, earlier) + effort_of(strokes, last) + pair
+}
+
 // Counts stroke by stroke. A lower score is more comfortable.
 pub fn plain_score(layout: Layout, symbols: [Symbol]) -> Int {
+  claim result == plain_count(layout.strokes, symbols)
+
   var total = 0
   for at, symbol in symbols {
+    invariant total == plain_count(layout.strokes, symbols[..at])
+
     total += effort(layout.strokes[symbol])
     if at > 0 {
       total += penalty(layout.strokes[symbols[at - 1]], layout.strokes[symbol])

@@ -7,7 +7,8 @@ import cpu/simd512
 import ./alphabet
 import ./alphabet { Symbol }
 import ./digest
-import ./digest { PairCounts, block_size }
+import ./digest { PairCounts, block_size, pair_index }
+import ./typing { pairs_in }
 
 // Returns the size of the first piece: the longest within `limit` bytes, or else the shortest
 // beyond it. Returns none if there's no white space to end one.
@@ -46,6 +47,8 @@ inline fn ascii_code(byte: u8) -> u8 {
 // each end. Returns how many characters have no key, apart from white space, or none unless the
 // bytes are UTF-8.
 pub fn transcribe(bytes: [u8], edit symbols: List<Symbol>) -> Size? {
+  claim result is none or (symbols.first() == alphabet.space and symbols.last() == alphabet.space)
+
   symbols.clear()
   symbols.push(alphabet.space)
   var at: Size = 0, size: Size = 1, keyless_count: Size = 0
@@ -109,17 +112,37 @@ simd fn transcribe_ascii(bytes: [u8], edit symbols: [Symbol]) -> (Size, Size) {
 const stretch = 256
 type PairIndex = u16 where it < digest.pair_count
 
+spec fn are_counts(counts: PairCounts, symbols: [Symbol]) -> Bool {
+  every pair in 0..digest.pair_count { counts[pair] == pairs_in(symbols, pair) }
+}
+
 pub simd fn count_pairs(symbols: [Symbol]) -> PairCounts {
+  claim are_counts(result, symbols)
+
   var counts = [Size(0); digest.pair_count], pairs = [PairIndex(0); stretch], at: Size = 0
   while at + stretch < symbols.size {
+    invariant are_counts(counts, symbols.first_items(at + 1))
+
     for k in 0..stretch {
+      invariant every j in 0..k { pairs[j] == pair_index(symbols[at + j], symbols[at + j + 1]) }
+
       pairs[k] = u16(symbols[at + k]) * alphabet.size + u16(symbols[at + k + 1])
     }
 
-    for pair in pairs { counts[pair] += 1 }
+    for k, pair in pairs {
+      invariant are_counts(counts, symbols[..at + k + 1])
+
+      counts[pair] += 1
+    }
+
     at += stretch
   }
 
-  for i in at + 1..symbols.size { counts[digest.pair_index(symbols[i - 1], symbols[i])] += 1 }
+  for i in at + 1..symbols.size {
+    invariant are_counts(counts, symbols.first_items(i))
+
+    counts[pair_index(symbols[i - 1], symbols[i])] += 1
+  }
+
   counts
 }

@@ -70,7 +70,9 @@ pub inline fn places_of(strokes: Strokes) -> Places {
 }
 
 pub fn score(layout: Layout, writing: Writing) -> Int {
-  tested claim result == comfort.plain_score(layout, writing.symbols())
+  // A score is exactly the stroke-by-stroke count of the whole writing.
+  claim result == comfort.plain_count(layout.strokes, writing.typed())
+  claim result == comfort.plain_score(layout, writing.symbols())
 
   var scores = [0; group_size]
   score_all([layout.strokes; group_size], writing.passages, edit scores)

@@ -1,10 +1,16 @@
 // Someone's writing, as the symbols that they would type.
+part proofs/writing
+
 import ./alphabet
 import ./alphabet { Symbol, space }
+import ./comfort
 import ./digest
 import ./digest { PairCounts, Passage, pair_index }
+import ./layout { Strokes }
 import ./packed { Packed }
 import ./piece
+import ./typing
+import ./typing { pairs_in, squeezed }
 
 pub type Writing {
   pub readonly pieces: List<Packed>,  // Each gap is one or more spaces.
@@ -12,6 +18,15 @@ pub type Writing {
   pub readonly counts: [Size; alphabet.size],  // How often each symbol is typed.
   pub readonly keyless_count: Size,  // The characters that have no key, apart from white space.
 }
+  // The passages stand for the symbols, on any layout.
+  claim every strokes: Strokes {
+    digest.charge(strokes, @passages) == comfort.plain_count(strokes, squeezed(joined(@pieces)))
+  }
+
+spec fn joined(pieces: [Packed]) -> List<Symbol> { pieces.flat_map(packed => packed.symbols()) }
+
+// What `symbols` returns, for proofs.
+pub spec fn Writing.typed(self) -> List<Symbol> { squeezed(joined(@pieces)) }
 
 // Case and accents are ignored. A run of white space and characters that have no key is typed as
 // one space, or as nothing at the start or the end.
@@ -23,8 +38,13 @@ pub fn Writing.letter_count(self) -> Int { @counts[..space].sum() }
 
 // Everything that's typed, in order. This is what a score is defined on.
 pub fn Writing.symbols(self) -> List<Symbol> {
+  claim result == @typed()
+
+  gapped = unpack(@pieces)
   var typed = List<Symbol>(), is_space_due = false
-  for symbol in unpack(@pieces) {
+  for at, symbol in gapped {
+    invariant typed == squeezed(gapped[..at]) and is_space_due == (gapped[..at].last() == space)
+
     if symbol != space {
       if is_space_due and not typed.is_empty() { typed.push(space) }
       typed.push(symbol)
@@ -37,6 +57,8 @@ pub fn Writing.symbols(self) -> List<Symbol> {
 }
 
 fn unpack(pieces: [Packed]) -> List<Symbol> {
+  claim result == joined(pieces)
+
   var symbols = List<Symbol>()
   for packed in pieces { packed.unpack(edit symbols) }
   symbols
@@ -50,6 +72,7 @@ pub type Draft {
   pairs: PairCounts = [0; digest.pair_count],  // Each piece is counted with a space at each end.
   keyless_count: Size = 0,
 }
+  claim are_pieces(@pieces) and are_gapped_counts(@pairs, joined(@pieces))
 
 pub fn Draft.new() -> Draft { Draft {} }
 
@@ -65,33 +88,69 @@ pub fn Draft.read(bytes: [u8], piece_bytes: Size = 8192) -> Draft? {
 
     draft.keyless_count += try piece.transcribe(rest[..size], edit symbols)
     rest = rest[size..]
-    if symbols.any(is_not_space) {
-      add_counts(edit draft.pairs, piece.count_pairs(symbols))
-      draft.pieces.push(Packed.of(edit symbols))
-    }
+    if symbols.any(is_not_space) { draft.add_piece(edit symbols) }
   }
 
   draft
 }
 
+fn Draft.add_piece(edit self, edit symbols: List<Symbol>) {
+  proved require is_piece(symbols)
+
+  add_counts(edit @pairs, piece.count_pairs(symbols))
+  packed = Packed.of(edit symbols)
+  prove every pair in 0..digest.pair_count {
+    if pair != typing.two_spaces {
+      pairs_in(joined([packed]), pair) == pairs_in(old symbols, pair)
+    }
+  } by {
+    typing.pairs_of_padded(old symbols, symbols, pair)
+  }
+
+  proof pairs_add_up(@pieces, [packed])
+  @pieces.push(packed)
+}
+
 pub fn Draft.append(edit self, take later: Draft) {
+  proof pairs_add_up(@pieces, later.pieces)
   add_counts(edit @pairs, later.pairs)
   @keyless_count += later.keyless_count
   @pieces.append(take later.pieces)
 }
 
 simd fn add_counts(edit counts: PairCounts, more: PairCounts) {
+  claim every pair in 0..digest.pair_count { counts[pair] == (old counts)[pair] + more[pair] }
+
   for pair, count in more { counts[pair] += count }
 }
 
 pub fn Draft.finish(take self) -> Writing {
   var pairs = @pairs, counts = [Size(0); alphabet.size], passages = List<Passage>()
+  spec gapped = joined(@pieces)
+  spec typed = squeezed(gapped)
+  proof {
+    ends_of_joined(@pieces)
+    typing.ends_of_squeezed(gapped)
+  }
+
   if unpack(@pieces.first_items(1)).first_where(is_not_space) is some(opening)
       and unpack(@pieces.last_items(1)).last_where(is_not_space) is some(closing) {
     // Each gap is typed as one space, and the two at the ends aren't typed at all.
     pairs[pair_index(space, space)] = 0
     pairs[pair_index(space, opening)] -= 1
     pairs[pair_index(closing, space)] -= 1
+    prove typed.first() == opening and typed.last() == closing
+    prove every pair in 0..digest.pair_count { pairs[pair] == pairs_in(typed, pair) } by {
+      typing.pairs_of_squeezed(gapped, pair)
+    }
+
+    prove every strokes: Strokes {
+      comfort.plain_count(strokes, typed)
+        == comfort.effort_of(strokes, opening) + digest.tally(strokes, pairs)
+    } by {
+      pairs_give_the_plain_count(strokes, typed, pairs)
+    }
+
     counts[opening] = 1
     for pair, count in pairs { counts[pair % alphabet.size] += count }
     passages = digest.condense(opening, pairs)

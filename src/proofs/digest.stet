@@ -12,7 +12,7 @@ proof fn tally_is_limited(strokes: Strokes, weights: PairCounts) {
   sum_bounds(range_list(0, pair_count), pair => weights[pair] * pair_charge(strokes, pair), 0, most)
 }
 
-proof fn tally_of_nothing(counts: PairCounts) {
+pub proof fn tally_of_nothing(counts: PairCounts) {
   claim if every pair in 0..pair_count { counts[pair] == 0 } {
     every strokes: Strokes { tally(strokes, counts) == 0 }
   }

@@ -7,7 +7,7 @@ import ./brood { Brood, Candidate }
 import ./layout { Layout }
 import ./leaps
 import ./leaps { Lanes, lane_count }
-import ./score { score }
+import ./score { score, true_score }
 import ./variation
 import ./writing { Writing }
 
@@ -21,12 +21,12 @@ pub type Population {
   changed_at: Int,                // What `tried_count` was after the members last changed.
 } where members.size > 0
   // Each member's score is its own.
-  claim every member in @members { member.score == score(member.layout, @writing) }
+  claim every member in @members { member.score == true_score(member.layout, @writing) }
 
 // Starts from the alphabetical layout and some shuffled ones.
 pub fn Population.new(take writing: Writing, size: PopulationSize, edit rng: Rng) -> Population {
   claim identical(result.writing, old writing)
-  claim result.best().score <= score(Layout.alphabetical(), result.writing)
+  claim result.best().score <= true_score(Layout.alphabetical(), result.writing)
 
   var layouts: List<Layout> = [Layout.alphabetical()]
   for _ in 1..size { layouts.push(variation.shuffled(edit rng)) }
@@ -35,14 +35,14 @@ pub fn Population.new(take writing: Writing, size: PopulationSize, edit rng: Rng
 }
 
 pub fn Population.best(self) -> Candidate {
-  claim result.score == score(result.layout, @writing)
+  claim result.score == true_score(result.layout, @writing)
 
   @members[0]
 }
 
 pub fn Population.advance(edit self, edit rng: Rng) {
   // The best layout never gets worse, on the same writing.
-  claim score(@best().layout, @writing) <= score((old self).best().layout, old @writing)
+  claim true_score(@best().layout, @writing) <= true_score((old self).best().layout, old @writing)
   claim identical(@writing, old @writing)
 
   newcomers = @find_newcomers(edit rng)
@@ -78,7 +78,7 @@ const min_settled = 512
 // after generation has the same parents, so many generations can be scored at once.
 pub fn Population.advance_by(edit self, generations: Size, edit rng: Rng) {
   // The best layout never gets worse, on the same writing.
-  claim score(@best().layout, @writing) <= score((old self).best().layout, old @writing)
+  claim true_score(@best().layout, @writing) <= true_score((old self).best().layout, old @writing)
   claim identical(@writing, old @writing)
 
   var left = generations

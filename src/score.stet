@@ -69,9 +69,13 @@ pub inline fn places_of(strokes: Strokes) -> Places {
   found
 }
 
+// The stroke-by-stroke count of the whole writing, which owes nothing to the digest or the vectors.
+pub spec fn true_score(layout: Layout, writing: Writing) -> Int {
+  comfort.plain_count(layout.strokes, writing.typed())
+}
+
 pub fn score(layout: Layout, writing: Writing) -> Int {
-  // A score is exactly the stroke-by-stroke count of the whole writing.
-  claim result == comfort.plain_count(layout.strokes, writing.typed())
+  claim result == true_score(layout, writing)
   claim result == comfort.plain_score(layout, writing.symbols())
 
   var scores = [0; group_size]

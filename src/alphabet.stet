@@ -13,9 +13,10 @@ pub fn is_letter(symbol: Symbol) -> Bool { symbol < space }
 
 // Returns none for a character that has no key, which includes the capitals.
 pub fn symbol_of(character: Char) -> Symbol? {
+  claim every symbol: Symbol { (result == symbol) == (Int(character) == characters[symbol]) }
+
   match character {
     'a'..='z' => Symbol(Int(character) - Int('a'))
-    '’' => apostrophe
     else => Symbol(try characters.bytes.find(try u8.of(Int(character))))
   }
 }

@@ -1,10 +1,62 @@
 // The rules for reading: what's typed for a piece of writing. They're the plain version, which the
-// reader is proved to follow, and none of this runs.
+// reader is proved to follow.
 part proofs/typing
 
+import text_search
+import unicode
 import ./alphabet
 import ./alphabet { Symbol, space }
 import ./digest { pair_index }
+
+// Everything that's typed for these bytes, if they're UTF-8.
+pub spec fn typed(bytes: [u8]) -> List<Symbol> { squeezed(gapped(keys(bytes))) }
+
+// How many of their characters have no key, apart from white space.
+pub spec fn keyless_count(bytes: [u8]) -> Int { keys(bytes).count(key => key is none) }
+
+// Each visible character's symbol, or none if it has no key. White space has the space's.
+pub spec fn keys(bytes: [u8]) -> List<Symbol?> {
+  decreases bytes.size
+
+  first = bytes.first() else return []
+  if first < 0x80 { return [ascii_key(first)] + keys(bytes[1..]) }
+  size = size_before_ascii(bytes)
+  folded_keys(folded(bytes[..size]) else "") + keys(bytes[size..])
+}
+
+pub spec fn size_before_ascii(bytes: [u8]) -> Int {
+  claim 0 <= result <= bytes.size and (result == bytes.size or bytes[result] < 0x80)
+  claim every at in 0..result { bytes[at] >= 0x80 }
+
+  bytes.find_where(byte => byte < 0x80) else bytes.size
+}
+
+pub spec fn ascii_key(byte: u8) -> Symbol? {
+  opaque
+  key_of(Char(byte.lower_ascii()))
+}
+
+pub spec fn key_of(character: Char) -> Symbol? {
+  if character.is_space() { space } else { alphabet.symbol_of(character) }
+}
+
+// Takes the case and accents off a run of characters that aren't ASCII. Returns none unless it's
+// UTF-8. No ASCII character changes how its neighbors are folded.
+pub fn folded(run: [u8]) -> Text? { text_search.fold(try run.utf8()) }
+
+pub spec fn folded_keys(text: Str) -> List<Symbol?> {
+  text.char_list().flat_map(character => visible_key(character))
+}
+
+// An invisible character is dropped.
+pub spec fn visible_key(character: Char) -> List<Symbol?> {
+  opaque
+  key = key_of(character)
+  if key is none and unicode.is_default_ignorable(character) { [] } else { [key] }
+}
+
+// A character with no key is taken for a space.
+pub spec fn gapped(found: [Symbol?]) -> List<Symbol> { found.map(key => key else space) }
 
 // A run of spaces is typed as one, or as nothing at either end.
 pub spec fn squeezed(symbols: [Symbol]) -> List<Symbol> {
@@ -22,6 +74,12 @@ pub spec fn squeezed(symbols: [Symbol]) -> List<Symbol> {
   } else {
     so_far + [last]
   }
+}
+
+// Whether the writing may be cut between these.
+pub spec fn is_clean_cut(left: [u8], right: [u8]) -> Bool {
+  left.size + right.size <= Size.max_items()
+    and (left.size == 0 or right.size == 0 or left[left.size - 1].is_space())
 }
 
 // How many times this pair of neighbors comes up.

@@ -31,6 +31,8 @@ pub spec fn Writing.typed(self) -> List<Symbol> { squeezed(joined(@pieces)) }
 // Case and accents are ignored. A run of white space and characters that have no key is typed as
 // one space, or as nothing at the start or the end.
 pub fn Writing.new(text: Str) -> Writing {
+  claim result.typed() == typing.typed(text) and result.keyless_count == typing.keyless_count(text)
+
   (Draft.read(text) else panic("a Str is UTF-8")).finish()
 }
 
@@ -74,19 +76,43 @@ pub type Draft {
 }
   claim are_pieces(@pieces) and are_gapped_counts(@pairs, joined(@pieces))
 
-pub fn Draft.new() -> Draft { Draft {} }
+pub spec fn Draft.is_reading_of(self, bytes: [u8]) -> Bool {
+  squeezed(joined(@pieces)) == typing.typed(bytes) and @keyless_count == typing.keyless_count(bytes)
+}
+
+pub fn Draft.new() -> Draft {
+  claim result.is_reading_of([])
+
+  Draft {}
+}
 
 // Returns none unless the bytes are UTF-8. Small pieces need little room to be worked on.
 pub fn Draft.read(bytes: [u8], piece_bytes: Size = 8192) -> Draft? {
+  claim (result is not none) == is_utf8(bytes)
+  claim if result is some(whole) { whole.is_reading_of(bytes) }
+
   var draft = Draft {}, rest = bytes, symbols = List<Symbol>()
   while not rest.is_empty() {
+    spec done = bytes[..bytes.size - rest.size]
+
+    invariant rest.size <= bytes.size and bytes == done + rest and typing.is_clean_cut(done, rest)
+    invariant draft.is_reading_of(done) and is_utf8(bytes) == is_utf8(rest)
+
     size = if rest.size <= piece_bytes {
       rest.size
     } else {
       piece.first_size(rest, piece_bytes) else rest.size
     }
 
+    proof typing.utf8_in_parts(rest, size)
     draft.keyless_count += try piece.transcribe(rest[..size], edit symbols)
+    proof {
+      prove bytes[..done.size + size] == done + rest[..size]
+      typing.typed_in_parts(done, rest[..size])
+      typing.end_spaces_are_not_typed(typing.gapped(typing.keys(rest[..size])))
+      typing.ends_of_squeezed(symbols)
+    }
+
     rest = rest[size..]
     if symbols.any(is_not_space) { draft.add_piece(edit symbols) }
   }
@@ -96,6 +122,9 @@ pub fn Draft.read(bytes: [u8], piece_bytes: Size = 8192) -> Draft? {
 
 fn Draft.add_piece(edit self, edit symbols: List<Symbol>) {
   proved require is_piece(symbols)
+  claim squeezed(joined(@pieces))
+    == typing.with_space_between(squeezed(joined(old @pieces)), squeezed(old symbols))
+  claim @keyless_count == old @keyless_count
 
   add_counts(edit @pairs, piece.count_pairs(symbols))
   packed = Packed.of(edit symbols)
@@ -107,12 +136,26 @@ fn Draft.add_piece(edit self, edit symbols: List<Symbol>) {
     typing.pairs_of_padded(old symbols, symbols, pair)
   }
 
-  proof pairs_add_up(@pieces, [packed])
+  proof typing.spare_spaces_are_not_typed(old symbols, symbols)
+  proof pieces_add_up(@pieces, [packed])
   @pieces.push(packed)
 }
 
 pub fn Draft.append(edit self, take later: Draft) {
-  proof pairs_add_up(@pieces, later.pieces)
+  // It makes no difference where the writing was cut, so long as that was after white space.
+  claim every left: List<u8> {
+    every right: List<u8> {
+      if (old self).is_reading_of(left)
+          and (old later).is_reading_of(right)
+          and typing.is_clean_cut(left, right) {
+        @is_reading_of(left + right)
+      }
+    }
+  } by {
+    typing.typed_in_parts(left, right)
+  }
+
+  proof pieces_add_up(@pieces, later.pieces)
   add_counts(edit @pairs, later.pairs)
   @keyless_count += later.keyless_count
   @pieces.append(take later.pieces)
@@ -125,6 +168,9 @@ simd fn add_counts(edit counts: PairCounts, more: PairCounts) {
 }
 
 pub fn Draft.finish(take self) -> Writing {
+  claim result.typed() == squeezed(joined(old @pieces))
+    and result.keyless_count == old @keyless_count
+
   var pairs = @pairs, counts = [Size(0); alphabet.size], passages = List<Passage>()
   spec gapped = joined(@pieces)
   spec typed = squeezed(gapped)

@@ -35,8 +35,10 @@ proof fn ends_of_joined(pieces: [Packed]) {
   }
 }
 
-proof fn pairs_add_up(earlier: [Packed], later: [Packed]) {
+proof fn pieces_add_up(earlier: [Packed], later: [Packed]) {
   require are_pieces(earlier), are_pieces(later)
+  claim squeezed(joined(earlier + later))
+    == typing.with_space_between(squeezed(joined(earlier)), squeezed(joined(later)))
   claim every pair in 0..digest.pair_count {
     if pair != typing.two_spaces {
       pairs_in(joined(earlier + later), pair)
@@ -48,6 +50,7 @@ proof fn pairs_add_up(earlier: [Packed], later: [Packed]) {
 
   ends_of_joined(earlier)
   ends_of_joined(later)
+  typing.squeezed_in_parts(joined(earlier), joined(later))
 }
 
 // Each stroke but the first ends one pair, and is charged with it.

@@ -1,6 +1,12 @@
 // The ways to get a new layout. Each is a series of exchanges, so no character can be lost.
+part proofs/variation
+
 import random { Rng }
-import ./keyboard { Finger, Press, Row, Stroke, finger_of, row_of, stroke_at, stroke_count }
+import ./alphabet
+import ./alphabet { Symbol }
+import ./keyboard {
+  Finger, Press, Row, Stroke, finger_of, press_of, row_of, stroke_at, stroke_count,
+}
 import ./layout { Layout }
 
 pub fn shuffled(edit rng: Rng) -> Layout {
@@ -49,7 +55,42 @@ pub inline fn Variation.of(roll: fn(Size) -> Size) -> Variation {
   Variation { fingers, mutation: Mutation { part: part_odds[roll(4)], a, b } }
 }
 
+// Where one character ends up in the child, without making the rest of it.
+pub spec fn Variation.stroke_of(self, mother: Layout, father: Layout, symbol: Symbol) -> Stroke {
+  @mutation.moved(Crossing { mother, father, fingers: @fingers }.stroke_of(symbol))
+}
+
+pub spec data Crossing { mother: Layout, father: Layout, fingers: List<Finger> }
+
+pub spec fn Crossing.inherits(self, stroke: Stroke) -> Bool { @fingers.has(finger_of(stroke)) }
+
+// Two columns have this many strokes, so no character is displaced more often.
+pub const max_moves = 16
+
+pub spec fn Crossing.stroke_of(self, symbol: Symbol) -> Stroke {
+  if @inherits(@father.strokes[symbol]) { return @father.strokes[symbol] }
+  @displaced(@mother.strokes[symbol], max_moves)
+}
+
+// Where a character that starts on this stroke is after so many chances to be displaced.
+pub spec fn Crossing.displaced(self, start: Stroke, moves: Int) -> Stroke {
+  if moves <= 0 { return start }
+  stroke = @displaced(start, moves - 1)
+  if @inherits(stroke) { @mother.strokes[@father.symbols[stroke]] } else { stroke }
+}
+
+// Where a mutation takes the character that's on this stroke.
+pub spec fn Mutation.moved(self, stroke: Stroke) -> Stroke {
+  opaque
+  bits = @part.bits
+  if (stroke & bits) == (@a & bits) { return Stroke((stroke & ~bits) | (@b & bits)) }
+  if (stroke & bits) == (@b & bits) { return Stroke((stroke & ~bits) | (@a & bits)) }
+  stroke
+}
+
 pub fn Variation.child(self, mother: Layout, father: Layout) -> Layout {
+  claim every symbol: Symbol { result.strokes[symbol] == @stroke_of(mother, father, symbol) }
+
   var child = inherit(mother, father, @fingers)
   mutate(edit child, @mutation)
   child
@@ -57,23 +98,54 @@ pub fn Variation.child(self, mother: Layout, father: Layout) -> Layout {
 
 // Whatever the father's characters displace moves to the strokes that they had in the mother.
 fn inherit(mother: Layout, father: Layout, fingers: [Finger]) -> Layout {
+  spec crossing = Crossing { mother, father, fingers }
+  claim if fingers.size == 2 {
+    every symbol: Symbol { result.strokes[symbol] == crossing.stroke_of(symbol) }
+  }
+
   var child = mother
+  spec var moves = range_list(0, alphabet.size).map(_ => 0)
   for stroke, symbol in father.symbols {
+    invariant is_crossed_up_to(crossing, stroke, child, moves)
+
     if fingers.has(finger_of(Stroke(stroke))) {
+      spec before = child
       child.exchange(Stroke(stroke), child.strokes[symbol])
+      proof one_more_stroke(crossing, Stroke(stroke), before, child, moves)
+      spec moves = handed_on(moves, symbol, before.symbols[stroke])
     }
+  }
+
+  prove every symbol: Symbol {
+    if fingers.size == 2 { child.strokes[symbol] == crossing.stroke_of(symbol) }
+  } by {
+    enough_moves(crossing, child, moves, symbol)
   }
 
   child
 }
 
 fn mutate(edit layout: Layout, mutation: Mutation) {
+  claim every symbol: Symbol {
+    layout.strokes[symbol] == mutation.moved((old layout).strokes[symbol])
+  } by {
+    moved_by_parts(mutation, (old layout).strokes[symbol], layout.strokes[symbol])
+  }
+
   (a, b) = (mutation.a, mutation.b)
   match mutation.part {
-    :column => for row in Row.all {
+    :column => for done, row in Row.all {
+      invariant every symbol: Symbol {
+        swaps_columns(a, b, done, (old layout).strokes[symbol], layout.strokes[symbol])
+      }
+
       exchange_keys(edit layout, (row, finger_of(a)), (row, finger_of(b)))
     }
-    :row => for finger in Finger.all {
+    :row => for done, finger in Finger.all {
+      invariant every symbol: Symbol {
+        swaps_rows(a, b, done, (old layout).strokes[symbol], layout.strokes[symbol])
+      }
+
       exchange_keys(edit layout, (row_of(a), finger), (row_of(b), finger))
     }
     :key => exchange_keys(edit layout, (row_of(a), finger_of(a)), (row_of(b), finger_of(b)))
@@ -82,7 +154,15 @@ fn mutate(edit layout: Layout, mutation: Mutation) {
 }
 
 fn exchange_keys(edit layout: Layout, a: (Row, Finger), b: (Row, Finger)) {
-  for press in Press.all {
+  claim every symbol: Symbol {
+    swaps_keys(a, b, Press.all.size, (old layout).strokes[symbol], layout.strokes[symbol])
+  }
+
+  for done, press in Press.all {
+    invariant every symbol: Symbol {
+      swaps_keys(a, b, done, (old layout).strokes[symbol], layout.strokes[symbol])
+    }
+
     layout.exchange(stroke_at(a.0, a.1, press), stroke_at(b.0, b.1, press))
   }
 }

@@ -1,33 +1,65 @@
 // Works out two children at once with vector instructions, one in each half of a row. It gives
 // only their strokes, which is enough to score them.
+part proofs/twins
+
 import ./alphabet
+import ./alphabet { Symbol }
 import ./keyboard { Finger, Stroke, finger_of, stroke_count }
 import ./layout { Layout, Strokes }
-import ./variation { Variation }
+import ./variation
+import ./variation { Crossing, Mutation, Variation }
 
 const width = 2 * stroke_count
 type Row = [u8; width]
 
 pub data Twin { mother: read Layout, father: read Layout, change: Variation }
 
-// Returns `twin.change.child(twin.mother, twin.father).strokes` for each twin.
+// Whether these are the strokes that `Variation.child` gives it.
+pub spec fn Twin.has_strokes(self, strokes: Strokes) -> Bool {
+  every symbol: Symbol {
+    strokes[symbol] == @change.stroke_of(@mother, @father, symbol)
+  }
+}
+
 pub inline fn strokes_of(left: Twin, right: Twin) -> (Strokes, Strokes) {
+  claim left.has_strokes(result.0) and right.has_strokes(result.1)
+
   mother = positions(k => left.mother.strokes[k], k => right.mother.strokes[k])
   father = positions(k => left.father.strokes[k], k => right.father.strokes[k])
   father_symbols = positions(k => left.father.symbols[k], k => right.father.symbols[k])
   inherited = halves(k => is_inherited(left.change, k), k => is_inherited(right.change, k))
+  prove has_positions(mother, 0, left.mother.strokes)
+    and has_positions(mother, stroke_count, right.mother.strokes)
+  prove has_positions(father, 0, left.father.strokes)
+    and has_positions(father, stroke_count, right.father.strokes)
 
   // A character that's displaced moves to where the mother had the one that took its stroke.
   var moves = [u8(0); width]
   for k in 0..width {
+    invariant every j in 0..k {
+      moves[j] == if inherited[j] != 0 { mother[father_symbols[j] % width] } else { j }
+    }
+
     vacated = mother[father_symbols[k] % width]
     moves[k] = if inherited[k] != 0 { vacated } else { u8(k) }
   }
 
+  proof {
+    one_move(left, 0, mother, father_symbols, inherited, moves)
+    one_move(right, stroke_count, mother, father_symbols, inherited, moves)
+  }
+
   // It may be displaced from there too, up to 16 times in all. Each pass doubles the moves.
-  for _ in 0..4 {
+  for pass in 0..4 {
+    invariant has_moves(left, 0, moves, 1 << pass)
+      and has_moves(right, stroke_count, moves, 1 << pass)
+
     so_far = moves
     for k in 0..width { moves[k] = so_far[so_far[k] % width] }
+    proof {
+      twice_the_moves(left, 0, so_far, moves, 1 << pass)
+      twice_the_moves(right, stroke_count, so_far, moves, 1 << pass)
+    }
   }
 
   (one, other) = (left.change.mutation, right.change.mutation)
@@ -36,18 +68,47 @@ pub inline fn strokes_of(left: Twin, right: Twin) -> (Strokes, Strokes) {
   b = halves(_ => one.b, _ => other.b)
   var both = [u8(0); width]
   for k in 0..width {
-    moved = moves[mother[k] % width]
-    stroke = if inherited[father[k] % width] != 0 { father[k] } else { moved }
-    is_exchanged = (((stroke ^ a[k]) & bits[k]) == 0) | (((stroke ^ b[k]) & bits[k]) == 0)
-    both[k] = if is_exchanged { stroke ^ ((a[k] ^ b[k]) & bits[k]) } else { stroke }
+    invariant every j in 0..k {
+      both[j] == mutated(crossed(mother[j], father[j], inherited, moves), bits[j], a[j], b[j])
+    }
+
+    both[k] = mutated(crossed(mother[k], father[k], inherited, moves), bits[k], a[k], b[k])
+  }
+
+  prove every symbol: Symbol {
+    both[symbol] % stroke_count == left.change.stroke_of(left.mother, left.father, symbol)
+  } by {
+    one_lane(left, 0, inherited, moves, symbol)
+  }
+
+  prove every symbol: Symbol {
+    both[stroke_count + symbol] % stroke_count
+      == right.change.stroke_of(right.mother, right.father, symbol)
+  } by {
+    one_lane(right, stroke_count, inherited, moves, symbol)
   }
 
   (strokes_at(both, 0), strokes_at(both, stroke_count))
 }
 
+// A character's position in the child, given its position in each parent.
+inline fn crossed(mother: u8, father: u8, inherited: Row, moves: Row) -> u8 {
+  moved = moves[mother % width]
+  if inherited[father % width] != 0 { father } else { moved }
+}
+
+inline fn mutated(position: u8, bits: u8, a: u8, b: u8) -> u8 {
+  is_exchanged = (((position ^ a) & bits) == 0) | (((position ^ b) & bits) == 0)
+  if is_exchanged { position ^ ((a ^ b) & bits) } else { position }
+}
+
 type Lane = Int where 0 <= it < stroke_count
 
 inline fn halves(left: fn(Lane) -> u8, right: fn(Lane) -> u8) -> Row {
+  claim every k in 0..stroke_count {
+    result[k] == left(k) and result[stroke_count + k] == right(k)
+  }
+
   var low = [u8(0); stroke_count], high = [u8(0); stroke_count], row = [u8(0); width]
   for k in 0..stroke_count { low[k] = left(k) }
   for k in 0..stroke_count { high[k] = right(k) }
@@ -60,6 +121,10 @@ inline fn halves(left: fn(Lane) -> u8, right: fn(Lane) -> u8) -> Row {
 
 // Makes each twin's strokes or symbols into positions in its own half of a row.
 inline fn positions(left: fn(Lane) -> u8, right: fn(Lane) -> u8) -> Row {
+  claim every k in 0..stroke_count {
+    result[k] == left(k) and result[stroke_count + k] == right(k) | stroke_count
+  }
+
   var row = halves(left, right)
   for k in 0..width { row[k] |= u8(k & stroke_count) }
   row
@@ -67,6 +132,7 @@ inline fn positions(left: fn(Lane) -> u8, right: fn(Lane) -> u8) -> Row {
 
 inline fn strokes_at(row: Row, start: Size) -> Strokes {
   require start <= stroke_count
+  claim every k in 0..alphabet.size { result[k] == row[start + k] % stroke_count }
 
   var strokes = [Stroke(0); alphabet.size]
   for k in 0..alphabet.size { strokes[k] = Stroke(row[start + k] % stroke_count) }
@@ -74,6 +140,10 @@ inline fn strokes_at(row: Row, start: Size) -> Strokes {
 }
 
 inline fn is_inherited(change: Variation, stroke: Lane) -> u8 {
+  claim (result != 0) == change.fingers.has(finger_of(Stroke(stroke))) by {
+    columns_are_marked(change.fingers[0], change.fingers[1], Stroke(stroke))
+  }
+
   columns[Int(change.fingers[0])][Int(change.fingers[1])][stroke]
 }
 

@@ -1,0 +1,81 @@
+// What each row holds for one twin, in the half that begins at `start`.
+part of twins
+
+type Half = Int where it == 0 or it == stroke_count
+
+spec fn Twin.crossing(self) -> Crossing {
+  Crossing { mother: @mother, father: @father, fingers: @change.fingers }
+}
+
+spec fn has_positions(row: Row, start: Half, values: Strokes) -> Bool {
+  every k in 0..stroke_count { row[start + k] == start + values[k] }
+}
+
+spec fn has_inherited(twin: Twin, start: Half, row: Row) -> Bool {
+  every k in 0..stroke_count { (row[start + k] != 0) == twin.crossing().inherits(Stroke(k)) }
+}
+
+spec fn has_moves(twin: Twin, start: Half, row: Row, count: Int) -> Bool {
+  every k in 0..stroke_count {
+    row[start + k] == start + twin.crossing().displaced(Stroke(k), count)
+  }
+}
+
+proof fn columns_are_marked(one: Finger, other: Finger, stroke: Stroke) {
+  claim (columns[Int(one)][Int(other)][stroke] != 0)
+      == (finger_of(stroke) == one or finger_of(stroke) == other) by {
+    cases one, other, stroke
+  }
+}
+
+proof fn one_move(
+  twin: Twin,
+  start: Half,
+  mother: Row,
+  father_symbols: Row,
+  inherited: Row,
+  moves: Row,
+) {
+  require has_positions(mother, start, twin.mother.strokes)
+  require every k in 0..stroke_count {
+    father_symbols[start + k] == start + twin.father.symbols[k]
+  },
+    has_inherited(twin, start, inherited)
+  require every k in 0..width {
+    moves[k] == if inherited[k] != 0 { mother[father_symbols[k] % width] } else { k }
+  }
+
+  claim has_moves(twin, start, moves, 1)
+}
+
+proof fn twice_the_moves(twin: Twin, start: Half, before: Row, after: Row, count: Int) {
+  require count >= 0, has_moves(twin, start, before, count)
+  require every k in 0..width { after[k] == before[before[k] % width] }
+  claim has_moves(twin, start, after, 2 * count)
+
+  prove every k in 0..stroke_count {
+    after[start + k] == start + twin.crossing().displaced(Stroke(k), 2 * count)
+  } by {
+    variation.moves_add_up(twin.crossing(), Stroke(k), count, count)
+    prove after[start + k] == before[start + twin.crossing().displaced(Stroke(k), count)]
+  }
+}
+
+proof fn mutated_is_moved(mutation: Mutation, start: Half, stroke: Stroke) {
+  claim mutated(u8(start + stroke), mutation.part.bits, mutation.a, mutation.b) % stroke_count
+    == mutation.moved(stroke)
+}
+
+proof fn one_lane(twin: Twin, start: Half, inherited: Row, moves: Row, symbol: Symbol) {
+  require has_inherited(twin, start, inherited), has_moves(twin, start, moves, variation.max_moves)
+
+  spec mother = u8(start + twin.mother.strokes[symbol])
+  spec father = u8(start + twin.father.strokes[symbol])
+  spec position = crossed(mother, father, inherited, moves)
+  spec mutation = twin.change.mutation
+  claim mutated(position, mutation.part.bits, mutation.a, mutation.b) % stroke_count
+    == twin.change.stroke_of(twin.mother, twin.father, symbol)
+
+  prove position == start + twin.crossing().stroke_of(symbol)
+  mutated_is_moved(mutation, start, twin.crossing().stroke_of(symbol))
+}

@@ -4,6 +4,8 @@ import parallel
 import random { Rng }
 import ./brood
 import ./brood { Brood, Candidate }
+import ./comfort
+import ./digest
 import ./layout { Layout }
 import ./leaps
 import ./leaps { Lanes, lane_count }
@@ -22,6 +24,14 @@ pub type Population {
 } where members.size > 0
   // Each member's score is its own.
   claim every member in @members { member.score == true_score(member.layout, @writing) }
+  claim are_ranked(@members) and @members.size <= @size
+
+// The most comfortable come first, and no two have the same score.
+spec fn are_ranked(members: [Candidate]) -> Bool {
+  every later in 0..members.size {
+    every earlier in 0..later { members[earlier].score < members[later].score }
+  }
+}
 
 // Starts from the alphabetical layout and some shuffled ones.
 pub fn Population.new(take writing: Writing, size: PopulationSize, edit rng: Rng) -> Population {
@@ -125,8 +135,8 @@ fn Population.first_hopeful(self, rng: Rng, start: Size, lane_size: Size) -> Siz
   for born in 0..lane_size by brood.per_lane {
     if not litter.draw_lanes(@members.size, edit lanes) { return start }
     litter.score(@members, @writing.passages)
-    for i, total in litter.scores {
-      if @has_room_for(total) {
+    for i in 0..brood.max_size {
+      if @is_hopeful(litter, i) {
         number = start + i % lane_count * lane_size + born + i / lane_count
         first = min(first else number, number)
       }
@@ -141,17 +151,50 @@ fn Population.find_newcomers(self, edit rng: Rng) -> List<Layout> {
   var newcomers = List<Layout>(), litter = Brood {}
   for born in 0..@size by brood.max_size {
     litter.draw(min(@size - born, brood.max_size), @members.size, edit rng)
-    litter.score(@members, @writing.passages)
-    for i in 0..litter.size {
-      if @has_room_for(litter.scores[i]) { newcomers.push(litter.mating(i).child(@members)) }
-    }
+    @screen(edit litter, edit newcomers)
   }
 
   newcomers
 }
 
+fn Population.screen(self, edit litter: Brood, edit newcomers: List<Layout>) {
+  // Every child that might live on is made.
+  claim every i in 0..litter.size {
+    strokes = litter.mating(i).strokes(@members)
+    if @has_room_for(comfort.plain_count(strokes, @writing.typed())) {
+      any layout in newcomers { layout.strokes == strokes }
+    }
+  }
+
+  claim (old newcomers).is_prefix_of(newcomers)
+  claim litter.size == old litter.size and litter.rolls == old litter.rolls
+
+  litter.score(@members, @writing.passages)
+  for i in 0..litter.size {
+    if @is_hopeful(litter, i) { newcomers.push(litter.mating(i).child(@members)) }
+  }
+}
+
 // Whether a child with this score would survive, if it were the only one.
-inline fn Population.has_room_for(self, total: Int) -> Bool {
+spec fn Population.has_room_for(self, total: Int) -> Bool {
+  @members.count(member => member.score < total) < @size
+    and every member in @members { member.score != total }
+}
+
+// Every child is screened here, and only made if it passes.
+inline fn Population.is_hopeful(self, litter: Brood, i: Size) -> Bool {
+  spec strokes = litter.mating(i).strokes(@members)
+  spec true_total = comfort.plain_count(strokes, @writing.typed())
+  proved require i < litter.size and litter.mating(i) returns _
+  proved require litter.scores[i] == digest.charge(strokes, @writing.passages)
+
+  // It goes by the plain count for the layout that the child would become.
+  claim result == @has_room_for(true_total)
+
+  // So a child that would be the best so far is never passed over.
+  claim if true_total < true_score(@members[0].layout, @writing) { result }
+
+  total = litter.scores[i]
   if @members.size >= @size and total >= @members[@members.size - 1].score { return false }
   at = @members.partition_point(member => member.score < total)
   at == @members.size or @members[at].score != total
@@ -165,6 +208,7 @@ fn judge(layouts: [Layout], writing: Writing) -> List<Candidate> {
 fn survivors(take candidates: List<Candidate>, size: PopulationSize) -> List<Candidate> {
   claim every candidate in old candidates { result.size > 0 and result[0].score <= candidate.score }
   claim every survivor in result { (old candidates).has(survivor) }
+  claim are_ranked(result) and result.size <= size
 
   candidates.sort_by_int(candidate => candidate.score)
   candidates.dedup_by(candidate => candidate.score)

@@ -3,7 +3,10 @@
 import random { Rng }
 import cpu/simd512
 import ./alphabet
+import ./alphabet { Symbol }
+import ./digest
 import ./digest { Passage }
+import ./keyboard { Stroke }
 import ./layout { Layout, Strokes }
 import ./leaps { Lanes, lane_count }
 import ./score { group_size, score_all }
@@ -17,7 +20,29 @@ pub data Candidate { layout: Layout, score: Int }
 // The parents are positions among the members, of which the most comfortable come first.
 pub data Mating { mother: Size, father: Size, change: Variation }
 
+// The strokes of the layout that the child would become.
+pub spec fn Mating.strokes(self, members: [Candidate]) -> Strokes {
+  opaque
+
+  claim if @mother < members.size and @father < members.size { @twin(members).has_strokes(result) }
+
+  var strokes = [Stroke(0); alphabet.size]
+  if @mother >= members.size or @father >= members.size { return strokes }
+  (mother, father) = (members[@mother].layout, members[@father].layout)
+  for at in 0..alphabet.size {
+    invariant every symbol: Symbol {
+      symbol >= at or strokes[symbol] == @change.stroke_of(mother, father, symbol)
+    }
+
+    strokes[at] = @change.stroke_of(mother, father, Symbol(at))
+  }
+
+  strokes
+}
+
 pub fn Mating.child(self, members: [Candidate]) -> Layout {
+  claim result.strokes == @strokes(members)
+
   @change.child(members[@mother].layout, members[@father].layout)
 }
 
@@ -67,6 +92,7 @@ pub inline fn Brood.mating(self, i: Size) -> Mating {
 
 pub simd fn Brood.draw(edit self, size: BroodSize, member_count: Size, edit rng: Rng) {
   require member_count > 0
+  claim @size == size
 
   // With a copy of the generator, the loop keeps its state in registers.
   var local = rng
@@ -85,6 +111,7 @@ pub const per_lane = max_size / lane_count
 // ones that `draw` would give.
 pub simd fn Brood.draw_lanes(edit self, member_count: Size, edit lanes: Lanes) -> Bool {
   require member_count > 0
+  claim if result { @size == max_size }
 
   simd512.enable()
   members = u32.of(member_count) else return false
@@ -102,11 +129,19 @@ pub simd fn Brood.draw_lanes(edit self, member_count: Size, edit lanes: Lanes) -
 }
 
 pub simd fn Brood.score(edit self, members: [Candidate], passages: [Passage]) {
+  claim @size == old @size and @rolls == old @rolls
+  claim every i in 0..@size { @mating(i) returns _ }
+  claim every i in 0..@size {
+    @scores[i] == digest.charge(@mating(i).strokes(members), passages)
+  }
+
   simd512.enable()
 
   // A last group that's short is filled out with earlier matings, whose scores aren't used.
   size = @size.round_up(group_size)
   for i in 0..size by 2 {
+    invariant every j in 0..i { @children[j] == @mating(j).strokes(members) }
+
     (@children[i], @children[i + 1]) =
       twins.strokes_of(@mating(i).twin(members), @mating(i + 1).twin(members))
   }

@@ -9,6 +9,7 @@ import ./digest { block_size }
 import ./layout { Layout }
 import ./packed { Packed }
 import ./score
+import ./words { is_in_word }
 import ./writing { Writing }
 
 pub type WordUses = Map<List<Symbol>, Int>
@@ -41,11 +42,6 @@ type Shortlist {
 // A word with less penalty per stroke than this is already beaten by enough others.
 fn Shortlist.bar(self) -> F64 {
   if @highest.size < @count { 0.0 } else { @highest.last() else F64.infinity() }
-}
-
-// A word is a run of letters, with any apostrophes that are inside it.
-inline fn is_in_word(symbol: Symbol) -> Bool {
-  alphabet.is_letter(symbol) | (symbol == alphabet.apostrophe)
 }
 
 // Adds the word that ends these symbols.

@@ -29,7 +29,7 @@ fn rank(layout: Layout, candidates: shortlist.WordUses, count: Size) -> List<Clu
   words
 }
 
-fn ClumsyWord.penalty_per_stroke(self) -> F64 { shortlist.per_stroke(@penalty, @spelling.size) }
+fn ClumsyWord.penalty_per_stroke(self) -> F64 { F64(@penalty) / F64(@spelling.size) }
 
 // Returns none for a word that has no penalty.
 fn assess(layout: Layout, word: [Symbol], uses: Int) -> ClumsyWord? {

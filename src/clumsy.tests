@@ -94,3 +94,10 @@ test "a long word is found when its clumsiness is all at its start" {
   word = "ay".repeat(each(4, 8, 40)) + "z".repeat(each(0, 7, 8, 9, 16))
   expect_plain(Layout.alphabetical(), ["hai {"i ".repeat(50)}{word}"], 1)
 }
+
+test "words that the shortlist's rounding can't tell apart are still ranked exactly" {
+  // Each has a penalty of 16 for every stroke but the first.
+  (shorter, longer) = ("ay".repeat(500), "ay".repeat(501))
+  text = each("{shorter} {shorter} {longer}", "{longer} {shorter} {shorter}")
+  expect spellings(text, count: 1) == longer
+}

@@ -18,12 +18,13 @@ pub type Writing {
   pub readonly counts: [Size; alphabet.size],  // How often each symbol is typed.
   pub readonly keyless_count: Size,  // The characters that have no key, apart from white space.
 }
+  claim are_pieces(@pieces)
   // The passages stand for the symbols, on any layout.
   claim every strokes: Strokes {
     digest.charge(strokes, @passages) == comfort.plain_count(strokes, squeezed(joined(@pieces)))
   }
 
-spec fn joined(pieces: [Packed]) -> List<Symbol> { pieces.flat_map(packed => packed.symbols()) }
+pub spec fn joined(pieces: [Packed]) -> List<Symbol> { pieces.flat_map(packed => packed.symbols()) }
 
 // What `symbols` returns, for proofs.
 pub spec fn Writing.typed(self) -> List<Symbol> { squeezed(joined(@pieces)) }

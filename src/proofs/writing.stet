@@ -13,7 +13,7 @@ spec fn is_piece(symbols: [Symbol]) -> Bool {
   symbols.first() == space and symbols.last() == space and symbols.any(symbol => symbol != space)
 }
 
-spec fn are_pieces(pieces: [Packed]) -> Bool {
+pub spec fn are_pieces(pieces: [Packed]) -> Bool {
   every packed in pieces { is_piece(packed.symbols()) }
 }
 

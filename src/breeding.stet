@@ -71,7 +71,7 @@ const max_insertions = 16
 
 // Does what `survivors` would with one more candidate.
 fn Population.admit(edit self, layout: Layout) {
-  claim @members[0].score <= (old @members)[0].score
+  claim @members[0].score == min((old @members)[0].score, true_score(layout, @writing))
   claim identical(@writing, old @writing)
 
   newcomer = Candidate { layout, score: score(layout, @writing) }

@@ -106,6 +106,12 @@ fn breed(edit population: Population, generations: Size, edit rng: Rng) {
 }
 
 fn print_winner(population: Population) {
+  // The keyboard that's drawn is the winner, and the words are worked out for that same layout.
+  claim before drawing.draw(drawn) { drawn == population.best().layout }
+  claim before clumsy.clumsiest(judged, writing, _) {
+    judged == population.best().layout and identical(writing, population.writing)
+  }
+
   winner = population.best()
   tried = counted(population.tried_count, "layout")
   best = winner.score.with_commas()

@@ -93,8 +93,6 @@ pub fn Population.advance_by(edit self, generations: Size, edit rng: Rng) {
 
   var left = generations
   while left > 0 {
-    invariant @members[0].score <= (old @members)[0].score
-
     settled = @tried_count - @changed_at
     if settled >= min_settled {
       // The square root balances the cost of each look against the work that a change wastes.

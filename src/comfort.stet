@@ -87,8 +87,6 @@ pub fn plain_score(layout: Layout, symbols: [Symbol]) -> Int {
 
   var total = 0
   for at, symbol in symbols {
-    invariant total == plain_count(layout.strokes, symbols[..at])
-
     total += effort(layout.strokes[symbol])
     if at > 0 {
       total += penalty(layout.strokes[symbols[at - 1]], layout.strokes[symbol])

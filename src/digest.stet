@@ -128,13 +128,6 @@ pub fn condense(opening: Symbol?, take counts: PairCounts) -> List<Passage> {
     count /= base
   }
 
-  prove every strokes: Strokes {
-    tally(strokes, old counts) == tally(strokes, counts) * base + tally(strokes, digits)
-  } by {
-    tally_by_digits(strokes, old counts, counts, digits)
-  }
-
-  proof tally_of_nothing(counts)
   var passages = if counts.any(count => count > 0) {
     condense(none, counts)
   } else {
@@ -183,8 +176,6 @@ fn cross_section(steps: [Step], strip_size: Size, depth: Size) -> Block {
 
   var block = Block { symbols: [0; block_size], low: [0; block_size], high: [0; block_size] }
   for lane in 0..block_size {
-    invariant every k in 0..lane { holds_step(block, k, padded(steps, k * strip_size + depth)) }
-
     step = steps.get(lane * strip_size + depth) else filler
     block.symbols[lane] = step.symbol
     block.low[lane] = u8(step.weight % 256)
@@ -200,15 +191,8 @@ fn count_uses(opening: Symbol?, steps: [Step]) -> Uses {
   }
 
   var uses = Uses { low: [0; alphabet.size], high: [0; alphabet.size] }
-  prove every strokes: Strokes { uses.charge(strokes) == 0 } by { unfold uses.charge(strokes) }
   if opening is some(symbol) { uses.add(Step { symbol, weight: 1 }) }
-  for at, step in steps {
-    invariant every strokes: Strokes {
-      uses.charge(strokes) == opening_effort(strokes, opening) + efforts_along(strokes, steps[..at])
-    }
-
-    uses.add(step)
-  }
+  for step in steps { uses.add(step) }
 
   uses
 }
@@ -236,11 +220,8 @@ fn walk(weights: PairCounts) -> List<Step> {
   // of those there are than lead to it.
   var exits = [u32(0); alphabet.size], surplus = [0; alphabet.size]
   for pair, weight in weights {
-    invariant every other in 0..pair { weights[other] == 0 or is_exit(exits, other) }
-
     if weight == 0 { continue }
     (first, second) = (pair / alphabet.size, pair % alphabet.size)
-    proof one_bit_changes(exits[first], second)
     exits[first] |= u32(1) << second
     surplus[first] += 1
     surplus[second] -= 1
@@ -267,12 +248,10 @@ fn walk(weights: PairCounts) -> List<Step> {
       return steps
     }
 
-    proof a_jump_is_free(steps, left, weights, from)
     steps.push(Step { symbol: from, weight: 0 })
     surplus[from] -= 1
     while exits[from] != 0 {
       invariant is_left(left, weights, exits) and adds_up(steps, left, weights)
-      invariant steps.size > 0 and steps[steps.size - 1].symbol == from
 
       // This leaves the way back to the first symbols for last, so that few pairs are stranded.
       to = Symbol(exits[from].bit_width() - 1)

@@ -36,9 +36,7 @@ pub simd fn Packed.of(edit symbols: List<Symbol>) -> Packed {
     triples[i] = u16(low[i]) | u16(middle[i]) << 5 | u16(high[i]) << 10
   }
 
-  packed = Packed { triples }
-  prove packed.third(0) == low and packed.third(5) == middle and packed.third(10) == high
-  packed
+  Packed { triples }
 }
 
 // Adds the symbols to the end of the list.

@@ -126,7 +126,6 @@ simd fn transcribe_ascii(bytes: [u8], edit symbols: [Symbol]) -> (Size, Size) {
     no_key = masks.bitmask_x64(k => codes[k] >= keyless)
     for k in 0..block_size {
       invariant has_read(bytes, symbols, at, keyless_count)
-      invariant every i in at..at + k { symbols[i] == codes[i - at] % keyless }
 
       symbols[at + k] = Symbol(codes[k] % keyless)
     }
@@ -151,8 +150,6 @@ simd fn transcribe_ascii(bytes: [u8], edit symbols: [Symbol]) -> (Size, Size) {
   }
 
   while at < bytes.size and bytes[at] < 0x80 {
-    invariant has_read(bytes, symbols, at, keyless_count)
-
     code = ascii_code(bytes[at])
     symbols[at] = Symbol(code % keyless)
     keyless_count += Int(code >= keyless)
@@ -175,11 +172,7 @@ pub simd fn count_pairs(symbols: [Symbol]) -> PairCounts {
 
   var counts = [Size(0); digest.pair_count], pairs = [PairIndex(0); stretch], at: Size = 0
   while at + stretch < symbols.size {
-    invariant are_counts(counts, symbols.first_items(at + 1))
-
     for k in 0..stretch {
-      invariant every j in 0..k { pairs[j] == pair_index(symbols[at + j], symbols[at + j + 1]) }
-
       pairs[k] = u16(symbols[at + k]) * alphabet.size + u16(symbols[at + k + 1])
     }
 

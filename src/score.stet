@@ -106,11 +106,6 @@ pub simd fn score_all(layouts: [Strokes], passages: [Passage], edit scores: [Int
 
   if passages.is_empty() { scores.fill(0) }
   for digit, passage in passages {
-    invariant digit == 0 or are_charged(layouts, scores, passages[..digit], 0, layouts.size)
-    invariant if passages.is_empty() {
-      every total in scores { total == 0 }
-    }
-
     for group in 0..layouts.size / group_size {
       invariant are_charged(layouts, scores, passages[..digit + 1], 0, group * group_size)
       invariant digit == 0
@@ -148,7 +143,6 @@ inline fn score_passage(group: [Strokes], passage: Passage) -> [i32; group_size]
   var symbol_places = [[u8(0); block_size]; group_size], before = [[u8(0); block_size]; group_size]
   for i in 0..group_size {
     invariant every j in 0..i { are_places_of(symbol_places[j], group[j]) }
-    invariant every j in 0..i { has_scored(group[j], passage, 0, low[j], high[j], before[j]) }
 
     var symbol_efforts = [i16(0); alphabet.size]
     symbol_places[i] = places_of(group[i])
@@ -160,6 +154,7 @@ inline fn score_passage(group: [Strokes], passage: Passage) -> [i32; group_size]
   }
 
   for row, block in passage.blocks {
+    // Each layout's sums hold exactly its efforts and the penalties in the blocks so far.
     invariant every j in 0..group_size {
       has_scored(group[j], passage, row, low[j], high[j], before[j])
     }

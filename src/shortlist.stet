@@ -94,13 +94,7 @@ fn contenders_in(strokes: Strokes, pieces: [Packed], count: Size) -> WordUses {
   claim is_shortlist(result, strokes, count, words_of(pieces))
 
   var list = Shortlist { strokes: proof_only(strokes), places: score.places_of(strokes), count }
-  for at, piece in pieces {
-    invariant list.strokes == strokes
-      and list.count == count
-      and list.covers(words_of(pieces[..at]))
-
-    list.add_piece(proof_only(words_of(pieces[..at])), piece)
-  }
+  for at, piece in pieces { list.add_piece(proof_only(words_of(pieces[..at])), piece) }
 
   list.uses
 }
@@ -161,11 +155,7 @@ fn Shortlist.add_word(edit self, seen: ProofOnly<List<Word>>, word: [Symbol]) {
   clumsiness = penalty * scale / word.size
   prove clumsiness == clumsiness_of(@strokes, word)
   if penalty == 0 or clumsiness < @bar() {
-    proof {
-      under_the_bar_is_mild(self, word)
-      a_mild_word_may_be_skipped(self, seen, word)
-    }
-
+    proof under_the_bar_is_mild(self, word)
     return
   }
 

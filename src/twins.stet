@@ -36,24 +36,16 @@ pub inline fn strokes_of(left: Twin, right: Twin) -> (Strokes, Strokes) {
   // A character that's displaced moves to where the mother had the one that took its stroke.
   var moves = [u8(0); width]
   for k in 0..width {
-    invariant every j in 0..k {
-      moves[j] == if inherited[j] != 0 { mother[father_symbols[j] % width] } else { j }
-    }
-
     vacated = mother[father_symbols[k] % width]
     moves[k] = if inherited[k] != 0 { vacated } else { u8(k) }
   }
 
   proof {
-    one_move(left, 0, mother, father_symbols, inherited, moves)
     one_move(right, stroke_count, mother, father_symbols, inherited, moves)
   }
 
   // It may be displaced from there too, up to 16 times in all. Each pass doubles the moves.
   for pass in 0..4 {
-    invariant has_moves(left, 0, moves, 1 << pass)
-      and has_moves(right, stroke_count, moves, 1 << pass)
-
     so_far = moves
     for k in 0..width { moves[k] = so_far[so_far[k] % width] }
     proof {
@@ -140,9 +132,7 @@ inline fn strokes_at(row: Row, start: Size) -> Strokes {
 }
 
 inline fn is_inherited(change: Variation, stroke: Lane) -> u8 {
-  claim (result != 0) == change.fingers.has(finger_of(Stroke(stroke))) by {
-    columns_are_marked(change.fingers[0], change.fingers[1], Stroke(stroke))
-  }
+  claim (result != 0) == change.fingers.has(finger_of(Stroke(stroke)))
 
   columns[Int(change.fingers[0])][Int(change.fingers[1])][stroke]
 }

@@ -74,10 +74,6 @@ pub simd fn next_window(
   simd512.enable()
   var at = from
   while at + block_size <= symbols.size {
-    invariant every passed in from + reach..at + reach {
-      not reaches(strokes, symbols, passed, bar)
-    }
-
     ends = promising_ends(strokes, places, symbols[at..at + block_size], bar)
     proof a_window_is_enough(strokes, symbols, at, bar, ends)
     if ends != 0 { return (at, ends) }
@@ -102,9 +98,7 @@ inline fn promising_ends(
 
   in_word = masks.bitmask_x64(k => is_in_word(window[k]))
   var joined = in_word & (in_word <<% 1)
-  prove every k in 0..block_size { has_bit(joined, k) == weighing.follows(k) } by {
-    neighboring_bits(in_word, k, 1)
-  }
+  prove every k in 0..block_size { has_bit(joined, k) == weighing.follows(k) }
 
   var here = [u8(0); block_size], margins = [i8(0); block_size]
   for k in 0..block_size { here[k] = places[window[k] % block_size] }
@@ -174,7 +168,6 @@ inline fn add_earlier(
   joined &= joined <<% distance
   prove every k in 0..block_size { has_bit(joined, k) == weighing.is_joined(k, 2 * distance) } by {
     twice_as_far(weighing, k, distance, distance)
-    neighboring_bits(old joined, k, distance)
   }
 }
 

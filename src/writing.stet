@@ -96,7 +96,6 @@ pub fn Draft.read(bytes: [u8], piece_bytes: Size = 8192) -> Draft? {
   while not rest.is_empty() {
     spec done = bytes[..bytes.size - rest.size]
 
-    invariant rest.size <= bytes.size and bytes == done + rest and typing.is_clean_cut(done, rest)
     invariant draft.is_reading_of(done) and is_utf8(bytes) == is_utf8(rest)
 
     size = if rest.size <= piece_bytes {

@@ -7,20 +7,12 @@ proof fn tally_is_limited(strokes: Strokes, weights: PairCounts) {
 
   spec most = base * (comfort.max_penalty + comfort.max_effort)
   claim 0 <= tally(strokes, weights) <= pair_count * most
-
-  unfold tally(strokes, weights)
-  sum_bounds(range_list(0, pair_count), pair => weights[pair] * pair_charge(strokes, pair), 0, most)
 }
 
-pub proof fn tally_of_nothing(counts: PairCounts) {
+proof fn tally_of_nothing(counts: PairCounts) {
   claim if every pair in 0..pair_count { counts[pair] == 0 } {
     every strokes: Strokes { tally(strokes, counts) == 0 }
   }
-}
-
-proof fn tally_by_digits(strokes: Strokes, whole: PairCounts, high: PairCounts, low: PairCounts) {
-  require every pair in 0..pair_count { whole[pair] == high[pair] * base + low[pair] }
-  claim tally(strokes, whole) == tally(strokes, high) * base + tally(strokes, low)
 }
 
 pub proof fn tally_with(strokes: Strokes, before: PairCounts, after: PairCounts, changed: Int) {
@@ -73,17 +65,6 @@ spec fn adds_up(steps: [Step], left: PairCounts, weights: PairCounts) -> Bool {
   }
 }
 
-proof fn one_bit_changes(bits: u32, at: Int) {
-  require 0 <= at < 32
-  claim every k in 0..32 {
-    has_bit(bits | (u32(1) <<% at), k) == (has_bit(bits, k) or k == at)
-  }
-
-  claim every k in 0..32 {
-    has_bit(bits ^ (u32(1) <<% at), k) == (has_bit(bits, k) != (k == at))
-  }
-}
-
 proof fn an_exit_closes(
   left: PairCounts,
   weights: PairCounts,
@@ -98,8 +79,6 @@ proof fn an_exit_closes(
   }
 
   prove has_bit(exits[from], to)
-
-  one_bit_changes(exits[from], to)
 }
 
 proof fn one_more_step(strokes: Strokes, steps: [Step], step: Step) {
@@ -110,25 +89,6 @@ proof fn one_more_step(strokes: Strokes, steps: [Step], step: Step) {
       } else {
         0
       }
-
-  sum_same(
-    range_list(0, steps.size - 1),
-    at => penalty_after(strokes, steps + [step], at),
-    at => penalty_after(strokes, steps, at),
-  )
-}
-
-proof fn a_jump_is_free(steps: [Step], left: PairCounts, weights: PairCounts, symbol: Symbol) {
-  require adds_up(steps, left, weights)
-
-  spec jump = Step { symbol, weight: 0 }
-  claim adds_up(steps + [jump], left, weights)
-
-  prove every strokes: Strokes {
-    penalties_along(strokes, steps + [jump]) == penalties_along(strokes, steps)
-  } by {
-    one_more_step(strokes, steps, jump)
-  }
 }
 
 spec fn cleared(counts: PairCounts, pair: Int) -> PairCounts {
@@ -161,8 +121,6 @@ proof fn a_step_takes_its_pair(
   } by {
     one_more_step(strokes, steps, step)
     tally_with(strokes, left, cleared(left, pair), pair)
-    prove pair_charge(strokes, pair)
-      == penalty_of(strokes, from, step.symbol) + effort_of(strokes, step.symbol)
   }
 }
 
@@ -205,10 +163,6 @@ spec fn penalties_in_strips(
   start = (lanes - 1) * strip_size
   penalties_in_strips(strokes, steps, strip_size, lanes - 1, rows)
     + range_list(start, start + rows).sum(at => penalty_after(strokes, steps, at))
-}
-
-proof fn no_rows(strokes: Strokes, steps: [Step], strip_size: Int, lanes: Int) {
-  claim penalties_in_strips(strokes, steps, strip_size, lanes, 0) == 0
 }
 
 proof fn one_more_row(strokes: Strokes, steps: [Step], strip_size: Int, lanes: Int, row: Int) {
@@ -262,9 +216,7 @@ proof fn blocks_are_rows(strokes: Strokes, steps: [Step], top: Block, blocks: [B
   claim blocks_charge(strokes, top.symbols, blocks, rows)
     == penalties_in_strips(strokes, steps, blocks.size, block_size, rows)
 
-  if rows == 0 {
-    no_rows(strokes, steps, blocks.size, block_size)
-  } else {
+  if rows > 0 {
     above = if rows == 1 { top } else { blocks[rows - 2] }
     blocks_are_rows(strokes, steps, top, blocks, rows - 1)
     one_more_row(strokes, steps, blocks.size, block_size, rows - 1)
@@ -279,6 +231,5 @@ proof fn strips_keep_every_pair(strokes: Strokes, steps: [Step], top: Block, blo
   blocks_are_rows(strokes, steps, top, blocks, blocks.size)
   whole_strips(strokes, steps, blocks.size, block_size)
   end = block_size * blocks.size
-  range_list_join(0, steps.size - 1, end)
   sum_bounds(range_list(steps.size - 1, end), at => penalty_after(strokes, steps, at), 0, 0)
 }

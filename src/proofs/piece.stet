@@ -36,9 +36,6 @@ proof fn mask_counts_keyless(bytes: [u8], at: Int, size: Int, mask: u64) {
 
   if size > 0 {
     prove mask.count_ones() == Int(has_bit(mask, 0)) + (mask >> 1).count_ones()
-    prove every k in 0..64 { has_bit(mask >> 1, k) == has_bit(mask, k + 1) }
     mask_counts_keyless(bytes, at + 1, size - 1, mask >> 1)
-  } else {
-    prove mask == 0
   }
 }

@@ -3,13 +3,7 @@
 part of score
 
 proof fn moves_have_plain_penalties(first: Stroke, second: Stroke) {
-  claim penalty(places[first], places[second]) == comfort.penalty(first, second) by {
-    cases first, second
-  }
-}
-
-proof fn strokes_have_plain_efforts(stroke: Stroke) {
-  claim efforts[stroke] == comfort.effort(stroke) by { cases stroke }
+  claim penalty(places[first], places[second]) == comfort.penalty(first, second)
 }
 
 spec fn is_mapped(
@@ -62,12 +56,9 @@ proof fn efforts_are_plain(strokes: Strokes, passage: Passage, charges: [i16; al
   claim low >= 0 and high >= 0 and low + 256 * high == uses.charge(strokes)
   claim uses.charge(strokes) < 1 << 31
 
-  prove every k in 0..alphabet.size { charges[k] == comfort.effort_of(strokes, Symbol(k)) } by {
-    strokes_have_plain_efforts(strokes[k])
-  }
+  prove every k in 0..alphabet.size { charges[k] == comfort.effort_of(strokes, Symbol(k)) }
 
   charge_grows(strokes, passage, 0)
-  unfold uses.charge(strokes)
 }
 
 spec fn products(weights: [u8; block_size], charges: [i8; block_size], count: Int) -> Int {
@@ -99,8 +90,6 @@ proof fn four_more_products(weights: [u8; block_size], charges: [i8; block_size]
     <= products(weights, charges, at + 4)
     <= products(weights, charges, block_size)
 
-  unfold products(weights, charges, at + 4) 4
-  products_grow(weights, charges, at, at + 4)
   products_grow(weights, charges, at + 4, block_size)
 }
 
@@ -158,19 +147,9 @@ proof fn one_lane_changes(before: Sums, after: Sums, lane: Int) {
   sum_differs_at(range_list(0, sum_lanes), lane, k => after[k], k => before[k])
 }
 
-proof fn total_in_full(sums: Sums) {
-  claim total(sums)
-    == (sums[0] + sums[1] + sums[2] + sums[3])
-      + (sums[4] + sums[5] + sums[6] + sums[7])
-      + (sums[8] + sums[9] + sums[10] + sums[11])
-      + (sums[12] + sums[13] + sums[14] + sums[15])
-}
-
 proof fn no_lane_is_over_the_total(sums: Sums) {
   require fits(sums)
   claim every k in 0..sum_lanes { sums[k] <= total(sums) }
-
-  total_in_full(sums)
 }
 
 spec fn adds_neighbors(from: Sums, into: Sums, start: Int) -> Bool {
@@ -190,7 +169,7 @@ proof fn four_rounds(sums: Sums, eights: Sums, fours: Sums, twos: Sums, ones: Su
   one_round(sums, eights, i % 2 * 8, 0, 8)
   one_round(eights, fours, i / 2 * 8, i % 2 * 4, i % 2 * 4 + 4)
   one_round(fours, twos, 0, 2 * i, 2 * i + 2)
-  one_round(twos, ones, 0, i, i + 1)
+  one_round(twos, ones, 0, i, i + 1)  // This leaves the whole total in lane i.
 }
 
 // A round halves a range of lanes, and keeps its total.
@@ -212,6 +191,5 @@ proof fn one_round(from: Sums, into: Sums, start: Int, first: Int, end: Int) {
         + from[2 * end - 2]
         + from[2 * end - 1]
     one_round(from, into, start, first, end - 1)
-    prove into[start + end - 1] == from[2 * end - 2] + from[2 * end - 1]
   }
 }

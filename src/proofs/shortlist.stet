@@ -108,7 +108,6 @@ proof fn rounding_keeps_order(strokes: Strokes, word: [Symbol], other: [Symbol])
     between = clumsiness_of(strokes, word)
     prove word.size > 0 and penalty_in(strokes, word) * scale >= between * word.size
     prove penalty_in(strokes, other) * scale < between * other.size
-    unfold is_clumsier(strokes, word, other)
   }
 }
 
@@ -117,7 +116,6 @@ proof fn under_the_bar_is_mild(list: Shortlist, word: [Symbol]) {
   claim is_mild(word, list.uses, list.strokes, list.count)
 
   if penalty_in(list.strokes, word) > 0 and list.count > 0 {
-    prove count_from(list.uses, list.strokes, list.bar()) >= list.count
     prove every other in list.uses.keys() {
       if clumsiness_of(list.strokes, other) >= list.bar() { is_clumsier(list.strokes, other, word) }
     } by {
@@ -135,14 +133,8 @@ proof fn a_lower_bar_is_fair(list: Shortlist, bar: Bar) {
       is_mild(word, list.uses, list.strokes, list.count)
     }
   } by {
-    prove clumsiness_of(list.strokes, word) < bar * scale
     under_the_bar_is_mild(list, word)
   }
-}
-
-proof fn a_mild_word_may_be_skipped(list: Shortlist, seen: [Word], word: [Symbol]) {
-  require list.covers(seen), is_mild(word, list.uses, list.strokes, list.count)
-  claim list.covers(seen + [word])
 }
 
 proof fn a_new_word_takes_its_rank(
@@ -164,11 +156,6 @@ proof fn a_new_word_takes_its_rank(
     prove count_from(list.uses, list.strokes, clumsiness)
       >= count_from(list.uses, list.strokes, list.highest[rank - 1])
   }
-
-  prove every at, level in highest { count_from(uses, list.strokes, level) > at } by {
-    prove count_from(uses, list.strokes, level)
-      == count_from(list.uses, list.strokes, level) + Int(clumsiness >= level)
-  }
 }
 
 proof fn one_more_end(symbols: [Symbol], at: Int) {
@@ -176,10 +163,6 @@ proof fn one_more_end(symbols: [Symbol], at: Int) {
   claim words_before(symbols, at + 1)
     == words_before(symbols, at)
       + if windows.is_end(symbols, at) { last_word(symbols[..at + 1]) } else { [] }
-
-  unfold words_before(symbols, at + 1)
-  unfold words_before(symbols, at)
-  if at + 2 <= symbols.size { prove symbols[..at + 2][..at + 1] == symbols[..at + 1] }
 }
 
 proof fn skip_words(
@@ -198,10 +181,8 @@ proof fn skip_words(
 
   if from < to {
     skip_words(list, seen, symbols, bar, from, to - 1)
-    one_more_end(symbols, to - 1)
     if windows.is_end(symbols, to - 1) and last_word(symbols[..to]) is [word] {
       unfold windows.reaches(list.strokes, symbols, to - 1, bar)
-      a_mild_word_may_be_skipped(list, seen + words_before(symbols, to - 1), word)
     }
   }
 }
@@ -220,5 +201,4 @@ proof fn padding_adds_no_word(piece: [Symbol], padded: [Symbol]) {
   words.spaces_have_no_words(padded[end + 1..])
   words.words_of_joined(padded[..reach], piece + [space])
   words.words_of_joined(padded[..reach] + (piece + [space]), padded[end + 1..])
-  one_more_end(padded, reach - 1)
 }

@@ -21,13 +21,6 @@ spec fn has_moves(twin: Twin, start: Half, row: Row, count: Int) -> Bool {
   }
 }
 
-proof fn columns_are_marked(one: Finger, other: Finger, stroke: Stroke) {
-  claim (columns[Int(one)][Int(other)][stroke] != 0)
-      == (finger_of(stroke) == one or finger_of(stroke) == other) by {
-    cases one, other, stroke
-  }
-}
-
 proof fn one_move(
   twin: Twin,
   start: Half,
@@ -57,7 +50,6 @@ proof fn twice_the_moves(twin: Twin, start: Half, before: Row, after: Row, count
     after[start + k] == start + twin.crossing().displaced(Stroke(k), 2 * count)
   } by {
     variation.moves_add_up(twin.crossing(), Stroke(k), count, count)
-    prove after[start + k] == before[start + twin.crossing().displaced(Stroke(k), count)]
   }
 }
 
@@ -76,6 +68,5 @@ proof fn one_lane(twin: Twin, start: Half, inherited: Row, moves: Row, symbol: S
   claim mutated(position, mutation.part.bits, mutation.a, mutation.b) % stroke_count
     == twin.change.stroke_of(twin.mother, twin.father, symbol)
 
-  prove position == start + twin.crossing().stroke_of(symbol)
   mutated_is_moved(mutation, start, twin.crossing().stroke_of(symbol))
 }

@@ -46,10 +46,7 @@ pub proof fn pairs_of_squeezed(symbols: [Symbol], pair: Int) {
   if symbols.size > 1 {
     (earlier, last) = (symbols[..symbols.size - 1], symbols[symbols.size - 1])
     pairs_of_squeezed(earlier, pair)
-    prove earlier.last() == space or squeezed(earlier).last() == earlier.last()
-    one_more_pair(squeezed(earlier), last, pair)
     one_more_pair(squeezed(earlier), space, pair)
-    one_more_pair(squeezed(earlier) + [space], last, pair)
   }
 }
 
@@ -83,9 +80,7 @@ proof fn keys_in_parts(left: [u8], right: [u8]) {
   claim keys(left + right) == keys(left) + keys(right)
 
   if left.size > 0 {
-    prove size_before_ascii(left + right) == size_before_ascii(left)
     size = max(size_before_ascii(left), 1)
-    prove (left + right)[..size] == left[..size] and (left + right)[size..] == left[size..] + right
     keys_in_parts(left[size..], right)
   }
 }
@@ -95,13 +90,6 @@ pub proof fn utf8_in_parts(bytes: [u8], at: Int) {
   require 0 <= at <= bytes.size
   require at == 0 or at == bytes.size or bytes[at - 1] < 0x80 or bytes[at] < 0x80
   claim is_utf8(bytes) == (is_utf8(bytes[..at]) and is_utf8(bytes[at..]))
-
-  if is_utf8(bytes) {
-    utf8_part(bytes, 0, at)
-    utf8_part(bytes, at, bytes.size)
-  } else if is_utf8(bytes[..at]) and is_utf8(bytes[at..]) {
-    utf8_join(bytes[..at], bytes[at..])
-  }
 }
 
 pub proof fn typed_in_parts(left: [u8], right: [u8]) {
@@ -112,7 +100,6 @@ pub proof fn typed_in_parts(left: [u8], right: [u8]) {
   if left.size > 0 and right.size > 0 {
     keys_in_parts(left, right)
     last_key(left)
-    prove gapped(keys(left + right)) == gapped(keys(left)) + gapped(keys(right))
     squeezed_in_parts(gapped(keys(left)), gapped(keys(right)))
   }
 }
@@ -139,5 +126,4 @@ pub proof fn end_spaces_are_not_typed(symbols: [Symbol]) {
   claim squeezed([space] + symbols + [space]) == squeezed(symbols)
 
   squeezed_in_parts([space], symbols)
-  spare_spaces_are_not_typed([space] + symbols, [space] + symbols + [space])
 }

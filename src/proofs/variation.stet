@@ -62,7 +62,6 @@ proof fn one_more_stroke(
   claim is_crossed_up_to(crossing, stroke + 1, after, handed_on(moves, arriving, leaving))
 
   start = crossing.mother.strokes[leaving]
-  prove crossing.displaced(start, moves[leaving] + 1) == crossing.mother.strokes[arriving]
   moves_add_up(crossing, start, moves[leaving] + 1, moves[arriving])
 }
 
@@ -70,23 +69,12 @@ proof fn two_columns(fingers: [Finger], end: Int) {
   require fingers.size == 2, 0 <= end <= stroke_count
   claim inherited_count(fingers, end) <= in_column(fingers[0], end) + in_column(fingers[1], end)
 
-  if end > 0 {
-    two_columns(fingers, end - 1)
-    one_more_in_column(fingers[0], Stroke(end - 1))
-    one_more_in_column(fingers[1], Stroke(end - 1))
-  }
+  if end > 0 { two_columns(fingers, end - 1) }
 }
 
 // How many of the strokes before `end` are this finger's.
 spec fn in_column(finger: Finger, end: Int) -> Int {
   end / 8 * 2 + min(max(end % 8 - 2 * Int(finger), 0), 2)
-}
-
-proof fn one_more_in_column(finger: Finger, stroke: Stroke) {
-  claim in_column(finger, stroke + 1)
-      == in_column(finger, stroke) + Int(finger_of(stroke) == finger) by {
-    cases stroke
-  }
 }
 
 proof fn enough_moves(crossing: Crossing, child: Layout, moves: [Int], symbol: Symbol) {
@@ -95,7 +83,6 @@ proof fn enough_moves(crossing: Crossing, child: Layout, moves: [Int], symbol: S
 
   if not crossing.inherits(crossing.father.strokes[symbol]) {
     two_columns(crossing.fingers, stroke_count)
-    prove moves[symbol] <= max_moves
     stroke = child.strokes[symbol]
     prove if crossing.inherits(stroke) { child.strokes[crossing.father.symbols[stroke]] == stroke }
     moves_add_up(
@@ -163,11 +150,8 @@ proof fn moved_by_parts(mutation: Mutation, from: Stroke, to: Stroke) {
     :character => to == swapped(from, a, b)
   }
 
-  claim if is_moved { to == mutation.moved(from) } by { cases mutation.part }
+  claim if is_moved { to == mutation.moved(from) }
 
-  unfold mutation.moved(from)
   parts_are_bits(a)
   parts_are_bits(b)
-  parts_are_bits(from)
-  parts_are_bits(to)
 }

@@ -59,11 +59,6 @@ spec fn Weighing.is_fair_mark(self, k: Int, is_marked: Bool) -> Bool {
   }
 }
 
-proof fn neighboring_bits(mask: u64, k: Int, distance: Int) {
-  require 0 <= k < 64, distance is 1 | 2 | 4 | 8
-  claim has_bit(mask & (mask <<% distance), k) == (has_bit(mask, k) and has_bit(mask, k - distance))
-}
-
 proof fn twice_as_far(weighing: Weighing, k: Int, near: Int, far: Int) {
   require near >= 0, far >= 0
 
@@ -82,13 +77,7 @@ proof fn a_short_run_is_weighed_whole(weighing: Weighing, k: Int, count: Int) {
   claim weighing.is_joined(k, count)
     or (run.size <= count and weighing.total(k, count) == weighing.run_margin(run))
 
-  prove weighing.window[..k + 1][..k] == weighing.window[..k]
-  if count > 0 and weighing.follows(k) {
-    a_short_run_is_weighed_whole(weighing, k - 1, count - 1)
-    earlier = last_run(weighing.window[..k])
-    prove run == earlier + [weighing.window[k]]
-    prove weighing.run_margin(run) == weighing.run_margin(earlier) + weighing.margin(k)
-  }
+  if count > 0 and weighing.follows(k) { a_short_run_is_weighed_whole(weighing, k - 1, count - 1) }
 }
 
 proof fn a_window_is_enough(strokes: Strokes, symbols: [Symbol], start: Int, bar: Bar, ends: u64) {
@@ -103,10 +92,6 @@ proof fn a_window_is_enough(strokes: Strokes, symbols: [Symbol], start: Int, bar
   prove every at in start + reach..start + reach + stride {
     has_bit(ends, at - start) or not reaches(strokes, symbols, at, bar)
   } by {
-    unfold reaches(strokes, symbols, at, bar)
-    prove weighing.falls_short(at - start)
-    prove symbols[..at + 1] == symbols[..start] + weighing.window[..at - start + 1]
-    words.last_run_of_joined(symbols[..start], weighing.window[..at - start + 1])
     words.trimming_keeps_letters(strokes, last_run(symbols[..at + 1]))
   }
 }

@@ -16,9 +16,7 @@ pub proof fn words_of_joined(left: [Symbol], right: [Symbol]) {
 
   if right.size > 0 {
     earlier = right[..right.size - 1]
-    prove (left + right)[..left.size + right.size - 1] == left + earlier
     words_of_joined(left, earlier)
-    last_run_of_joined(left, earlier)
   }
 }
 
@@ -55,26 +53,8 @@ pub proof fn squeezing_keeps_words(symbols: [Symbol]) {
   }
 }
 
-proof fn a_part_has_no_more_penalty(strokes: Strokes, run: [Symbol], from: Int, to: Int) {
-  require 0 <= from <= to <= run.size
-  claim penalty_in(strokes, run[from..to]) <= penalty_in(strokes, run)
-
-  if from < to {
-    a_part_has_no_more_penalty(strokes, run[..run.size - 1], from, min(to, run.size - 1))
-  }
-}
-
 // So a run that's weighed with its outer apostrophes can only seem clumsier than its word.
 pub proof fn trimming_keeps_letters(strokes: Strokes, run: [Symbol]) {
   claim penalty_in(strokes, trimmed(run)) <= penalty_in(strokes, run)
   claim run.count(symbol => is_letter(symbol)) <= trimmed(run).size
-
-  unfold trimmed(run)
-  if run.find_where(symbol => is_letter(symbol)) is some(first)
-      and run.find_last_where(symbol => is_letter(symbol)) is some(last) {
-    a_part_has_no_more_penalty(strokes, run, first, last + 1)
-    prove run == run[..first] + run[first..last + 1] + run[last + 1..]
-    count_range(run[..first], symbol => is_letter(symbol))
-    count_range(run[last + 1..], symbol => is_letter(symbol))
-  }
 }

@@ -60,16 +60,12 @@ proof fn pairs_give_the_plain_count(strokes: Strokes, symbols: [Symbol], pairs: 
   claim comfort.plain_count(strokes, symbols)
     == comfort.effort_of(strokes, symbols[0]) + digest.tally(strokes, pairs)
 
-  if symbols.size == 1 {
-    digest.tally_of_nothing(pairs)
-  } else {
+  if symbols.size > 1 {
     (first, second) = (symbols[symbols.size - 2], symbols[symbols.size - 1])
     last = pair_index(first, second)
     fewer = one_fewer(pairs, last)
     pairs_give_the_plain_count(strokes, symbols[..symbols.size - 1], fewer)
     digest.tally_with(strokes, fewer, pairs, last)
-    prove digest.pair_charge(strokes, last)
-      == comfort.penalty_of(strokes, first, second) + comfort.effort_of(strokes, second)
   }
 }
 

@@ -40,12 +40,18 @@ pub inline fn strokes_of(left: Twin, right: Twin) -> (Strokes, Strokes) {
     moves[k] = if inherited[k] != 0 { vacated } else { u8(k) }
   }
 
+  // Each half now says where one move takes a character.
   proof {
+    one_move(left, 0, mother, father_symbols, inherited, moves)
     one_move(right, stroke_count, mother, father_symbols, inherited, moves)
   }
 
   // It may be displaced from there too, up to 16 times in all. Each pass doubles the moves.
   for pass in 0..4 {
+    // Each lane has where a character that starts there is after this many moves.
+    invariant has_moves(left, 0, moves, 1 << pass)
+      and has_moves(right, stroke_count, moves, 1 << pass)
+
     so_far = moves
     for k in 0..width { moves[k] = so_far[so_far[k] % width] }
     proof {

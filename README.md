@@ -63,7 +63,8 @@ The best of the parents and children live on.
   might live on are made into layouts. Once the population has settled, four cores score many
   generations at once, each from its own place in the seed's random numbers (src/leaps.stet).
 - **Clumsy words.** Vector instructions pass over the words that ten others already beat
-  (src/shortlist.stet). For that the writing is kept, at two thirds of a byte for each character.
+  (src/shortlist.stet, src/windows.stet). For that the writing is kept, at two thirds of a byte for
+  each character.
 
 These were timed on four shared cores with AVX-512. With only AVX2, the second took 44 ms.
 
@@ -74,21 +75,44 @@ These were timed on four shared cores with AVX-512. With only AVX2, the second t
 | 80 million letters, with 8,032 layouts | 110 ms | 86 MB |
 
 ## What's proved, and what's tested
-Proved:
-- In every layout, each character has exactly one stroke, and each stroke types exactly one character.
-- By the scorer's count, the first generation's best layout is no worse than alphabetical order, and
-  no generation's best is worse than the one before. The score that's kept with a layout is its own.
+The proofs are about calls that return, so they don't rule out a panic or an endless loop. The claims
+are beside the code, and their lemmas are in src/proofs/.
 
-Only tested:
-- The vector scorer matches a plain stroke-by-stroke count of the whole writing. The tests try every
-  pair of strokes, counts at the edges of what the digest's lanes hold, and writing that ends or turns
-  awkward at the edges of blocks.
-- No child that should live on is passed over. The tests compare the vector crossing, and looking
-  ahead, with making and sorting every child. Each child that does live on is made and scored again
-  as a layout, so the proofs above don't rest on this.
-- The drawing, the printed scores and the clumsiest words are the winner's. test/recount.py reads
-  the drawing from the built program, and works them out again.
-- Breeding really improves the layouts, and a seed repeats a run. test/same_answers.py checks that
-  eight seeded runs print what they did before the program was tuned.
-- Reading the writing, which is compared with reading it a character at a time, and making up the
+Proved:
+- **Layouts.** Each character has exactly one stroke, and each stroke types exactly one character.
+- **Scores.** For any layout and any writing, the vector score is exactly the plain stroke-by-stroke
+  count. That covers counting the pairs, making the digest and scoring it, and no sum wraps.
+- **Breeding.** By that plain count, the first generation's best layout is no worse than alphabetical
+  order, and no generation's best is worse than the one before. The score that's kept with a layout
+  is its own, and no two members have the same score.
+- **Screening.** A child is screened by the plain count for the layout that it would become. It
+  passes just when it would live on as the only newcomer, so one that beats the best always does.
+- **Reading.** The reader accepts bytes just when they're UTF-8, and types them by the rules in
+  src/typing.stet. Capitals are typed as small letters, and invisible characters are dropped. A run of
+  white space and characters with no key is one space, or nothing at either end, and the count of
+  those with no key is exact. Cutting the writing into pieces after white space changes none of that.
+- **The shortlist.** It has only words of the writing. It has each with all its uses, unless the word
+  has no penalty or ten others on the list have more penalty per stroke.
+- **The winner.** The best layout is the one that's handed over to be drawn, and to have its clumsiest
+  words found.
+
+Where the proofs stop, and what's only tested:
+- **The charges.** The plain count takes them from src/comfort.stet and src/keyboard.stet, as the
+  scorer does. Tests compare them with two separate counts that are written from the tables above.
+- **Characters beyond ASCII.** The proof takes Stet's word for how a run of them is folded, and for
+  which are invisible. Accents and ligatures are tested by example, and what's typed as `'` and `-`
+  on all of Unicode.
+- **The input.** Fetching a file in batches, counting its letters, the exit codes, and making up the
   sample.
+- **Whole generations.** That every child comes up for screening, that looking ahead skips only
+  generations that change nothing, and which layouts live on behind the best. The tests compare these
+  with making and sorting every child. The proof that the best never gets worse doesn't rest on them.
+- **Progress and seeds.** Breeding really improves the layouts, and a seed repeats a run.
+  test/same_answers.py checks that eight seeded runs print what they did before the program was tuned.
+- **What's printed.** Ranking the shortlist and breaking its ties, the drawing, and the numbers beside
+  it. test/recount.py reads the drawing from the built program, and works them out again. It also
+  checks which characters make up a word, which the shortlist shares with its claim.
+
+Nothing checks that the scorer is still compiled to vector instructions. After a change to it, look
+at `stet asm score_all src/main.stet`, which with AVX-512 maps by vpermb, compares by vpsubb and
+totals by vpdpbusd.

@@ -58,11 +58,16 @@ def score(strokes, text):
     return effort + penalty(strokes, text)
 
 
+def progress(output):
+    """Returns each generation that's shown, with its best score."""
+    return [tuple(map(number, row)) for row in re.findall(r"^ *([\d,]+) +([\d,]+)$", output, re.M)]
+
+
 def check_scores(output):
     """Checks that the best never gets worse, and returns the winner's and the alphabetical score."""
-    progress = [number(best) for best in re.findall(r"^ +[\d,]+ +([\d,]+)$", output, re.M)]
+    bests = [best for _, best in progress(output)]
     winner, alphabetical = map(number, re.search(r"scores ([\d,]+), against ([\d,]+)", output).groups())
-    assert progress == sorted(progress, reverse=True) and progress[-1] == winner <= alphabetical
+    assert bests == sorted(bests, reverse=True) and bests[-1] == winner <= alphabetical
     return winner, alphabetical
 
 
@@ -83,6 +88,19 @@ def check_run(text, *options):
     check_words(output, strokes, text)
 
 
+def check_long_run(line, repeats):
+    """Each repeat after the first adds the same to a score, so only two have to be counted."""
+    output = run("-", "-s", "1", text=f"{line}\n" * repeats)
+    print(output)
+
+    def long_score(strokes):
+        once, twice = score(strokes, line), score(strokes, f"{line} {line}")
+        return once + (repeats - 1) * (twice - once)
+
+    assert [generation for generation, _ in progress(output)] == list(range(0, 251, 25))
+    assert check_scores(output) == (long_score(drawn_strokes(output)), long_score(ALPHABETICAL))
+
+
 def random_text(size, rng):
     """Starts with a letter, and has no space at its end or after another."""
     characters = ["e"]
@@ -101,6 +119,7 @@ for edge in range(0, 1600, 64):
 check_run("ay" * 5000, "-g", "0", "-s", "1")  # The worst pair, in every lane.
 check_run(random_text(125_000, rng), "-s", "1")  # A whole run, at the size in SPEC.md.
 check_run(random_text(1_250_000, rng), "-g", "10", "-s", "1")
+check_long_run("the quick brown fox jumps over the lazy dog.", 3_500_000)  # It starts above a billion.
 
 # A run with no options makes up its sample, and breeds something far better than the alphabet.
 output = run("-s", "1")

@@ -9,6 +9,7 @@ import ./clumsy
 import ./drawing
 import ./layout { Layout }
 import ./piece
+import ./progress
 import ./sample
 import ./score { score }
 import ./writing { Draft, Writing }
@@ -92,11 +93,10 @@ fn print_source(writing: Writing, is_sample: Bool, seed: u64) {
 }
 
 fn breed(edit population: Population, generations: Size, edit rng: Rng) {
-  Console.print("\ngeneration  best score")
+  Console.print("\n{progress.heading()}")
   var generation: Size = 0
   loop {
-    best = population.best().score
-    Console.print("{generation.with_commas().pad_start(10)}{best.with_commas().pad_start(12)}")
+    Console.print(progress.row(generation, population.best().score))
     _ = Stdout.flush()
     if generation == generations { return }
     step = min(generations.ceil_div(progress_lines), generations - generation)

@@ -93,10 +93,11 @@ fn print_source(writing: Writing, is_sample: Bool, seed: u64) {
 }
 
 fn breed(edit population: Population, generations: Size, edit rng: Rng) {
-  Console.print("\n{progress.heading()}")
+  columns = progress.Columns(generations, population.best().score)
+  Console.print("\n{columns.heading()}")
   var generation: Size = 0
   loop {
-    Console.print(progress.row(generation, population.best().score))
+    Console.print(columns.row(generation, population.best().score))
     _ = Stdout.flush()
     if generation == generations { return }
     step = min(generations.ceil_div(progress_lines), generations - generation)

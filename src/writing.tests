@@ -9,6 +9,10 @@ test "case and accents are ignored" {
   expect typed("Don’t") == "don't"
 }
 
+test "a tone mark or a tie doesn't split a word" {
+  expect typed("o\u{1dc4}ko t\u{fe20}s\u{fe21}ar") == "oko tsar"
+}
+
 // These are NOTES.md's lists. They rest on text_search.fold, which a later Stet may change.
 const apostrophes = "'\u{2bb}\u{2bc}\u{2018}\u{2019}\u{2032}\u{ff07}"
 const dashes = "-\u{2010}\u{2011}\u{2012}\u{2013}\u{2014}\u{2212}\u{ff0d}"

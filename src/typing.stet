@@ -40,19 +40,21 @@ pub spec fn key_of(character: Char) -> Symbol? {
   if character.is_space() { space } else { alphabet.symbol_of(character) }
 }
 
-// Takes the case and accents off a run of characters that aren't ASCII. Returns none unless it's
-// UTF-8. No ASCII character changes how its neighbors are folded.
+// Takes the case and the common accents off a run of characters that aren't ASCII. Returns none
+// unless it's UTF-8. No ASCII character changes how its neighbors are folded.
 pub fn folded(run: [u8]) -> Text? { text_search.fold(try run.utf8()) }
 
 pub spec fn folded_keys(text: Str) -> List<Symbol?> {
   text.char_list().flat_map(character => visible_key(character))
 }
 
-// An invisible character is dropped.
+// An invisible character is dropped. So is an accent that folding left, which is known by having no
+// script but that of the character that it's on.
 pub spec fn visible_key(character: Char) -> List<Symbol?> {
   opaque
   key = key_of(character)
-  if key is none and unicode.is_default_ignorable(character) { [] } else { [key] }
+  is_ignored = unicode.is_default_ignorable(character) or unicode.script(character) is :inherited
+  if key is none and is_ignored { [] } else { [key] }
 }
 
 // A character with no key is taken for a space.

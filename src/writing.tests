@@ -13,6 +13,19 @@ test "a tone mark or a tie doesn't split a word" {
   expect typed("o\u{1dc4}ko t\u{fe20}s\u{fe21}ar") == "oko tsar"
 }
 
+test "every mark in Unicode's five blocks of combining accents is ignored" {
+  (first, last) =
+    each((0x300, 0x36f), (0x1ab0, 0x1aff), (0x1dc0, 0x1dff), (0x20d0, 0x20ff), (0xfe20, 0xfe2f))
+  var word = "a"
+  for code in first..=last {
+    mark = Char.of(u32(code)) else panic("these aren't surrogates")
+    if unicode.category(mark) is not :unassigned { word.push_char(mark) }
+  }
+
+  expect typed("{word}b") == "ab"
+  expect Writing(word).keyless_count == 0
+}
+
 // These are NOTES.md's lists. They rest on text_search.fold, which a later Stet may change.
 const apostrophes = "'\u{2bb}\u{2bc}\u{2018}\u{2019}\u{2032}\u{ff07}"
 const dashes = "-\u{2010}\u{2011}\u{2012}\u{2013}\u{2014}\u{2212}\u{ff0d}"

@@ -16,6 +16,7 @@ None.
 ## Other rules
 - Case and accents are ignored, so É is typed as e, and ß as ss. A common ligature, such as æ or ﬁ, is
   typed as its letters, and a full-width character as the ordinary one.
+- An accent is any combining mark that takes no room of its own, such as a tone mark or a tie.
 - These are typed as `'`, and no others: `'` itself, the curly ‘ and ’ (U+2018, U+2019), the modifier
   letters ʻ and ʼ (U+02BB, U+02BC), the prime ′ (U+2032) and the full-width ＇ (U+FF07). Double quotes
   and the backtick have no key.

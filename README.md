@@ -88,9 +88,10 @@ Proved:
 - **Screening.** A child is screened by the plain count for the layout that it would become. It
   passes just when it would live on as the only newcomer, so one that beats the best always does.
 - **Reading.** The reader accepts bytes just when they're UTF-8, and types them by the rules in
-  src/typing.stet. Capitals are typed as small letters, and invisible characters are dropped. A run of
-  white space and characters with no key is one space, or nothing at either end, and the count of
-  those with no key is exact. Cutting the writing into pieces after white space changes none of that.
+  src/typing.stet. Capitals are typed as small letters, and invisible characters and combining accents
+  are dropped. A run of white space and characters with no key is one space, or nothing at either end,
+  and the count of those with no key is exact. Cutting the writing into pieces after white space
+  changes none of that.
 - **The shortlist.** It has only words of the writing. It has each with all its uses, unless the word
   has no penalty or ten others on the list have more penalty per stroke.
 - **The winner.** The best layout is the one that's handed over to be drawn, and to have its clumsiest

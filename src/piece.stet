@@ -26,13 +26,14 @@ const keyless: u8 = alphabet.size
 
 spec fn decoded(code: u8) -> Symbol? { Symbol.of(code) }
 
-// Returns none for an invisible character. Case and accents have to be gone already.
+// Returns none for an invisible character or an accent. It has to be folded already.
 fn code_of(character: Char) -> u8? {
   claim typing.visible_key(character) == if result is some(code) { [decoded(code)] } else { [] }
   claim if result is some(code) { code % keyless == (decoded(code) else alphabet.space) }
 
   if character.is_space() { return alphabet.space }
   if alphabet.symbol_of(character) is some(symbol) { return symbol }
+  if unicode.category(character) is :nonspacing_mark | :enclosing_mark { return none }
   if unicode.is_default_ignorable(character) { none } else { keyless + alphabet.space }
 }
 

@@ -48,13 +48,12 @@ pub spec fn folded_keys(text: Str) -> List<Symbol?> {
   text.char_list().flat_map(character => visible_key(character))
 }
 
-// An invisible character is dropped. So is an accent that folding left, which is known by having no
-// script but that of the character that it's on.
+// An invisible character is dropped, and so is an accent that folding left.
 pub spec fn visible_key(character: Char) -> List<Symbol?> {
   opaque
   key = key_of(character)
-  is_ignored = unicode.is_default_ignorable(character) or unicode.script(character) is :inherited
-  if key is none and is_ignored { [] } else { [key] }
+  is_accent = unicode.category(character) is :nonspacing_mark | :enclosing_mark
+  if key is none and (is_accent or unicode.is_default_ignorable(character)) { [] } else { [key] }
 }
 
 // A character with no key is taken for a space.

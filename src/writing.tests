@@ -71,6 +71,8 @@ test "letters and characters with no key are counted" {
 
 test "what was typed reads back the same" (text: Text) { expect typed(typed(text)) == typed(text) }
 
+fn is_accent(character: Char) -> Bool { unicode.category(character).label is "Mn" | "Me" }
+
 // Reads a character at a time. Returns the symbols, and how many characters have no key.
 fn plain_read(text: Str) -> (List<Symbol>, Size) {
   var symbols = List<Symbol>(), keyless_count: Size = 0, is_space_due = false
@@ -81,7 +83,7 @@ fn plain_read(text: Str) -> (List<Symbol>, Size) {
       if is_space_due and not symbols.is_empty() { symbols.push(space) }
       symbols.push(symbol)
       is_space_due = false
-    } else if not unicode.is_default_ignorable(character) {
+    } else if not (unicode.is_default_ignorable(character) or is_accent(character)) {
       keyless_count += 1
       is_space_due = true
     }
@@ -134,6 +136,7 @@ const fragments: List<Text> = [
   "’",
   "“",
   "\u{301}",
+  "\u{1dc4}",
   "\u{ad}",
   "\u{a0}",
   "\u{85}",

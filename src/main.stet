@@ -42,8 +42,26 @@ const batch_bytes = 32 * 1024
 
 // Returns the next part of the input that ends in white space, or all that's left.
 fn next_batch(edit input: io.Reader) -> List<u8>? {
+  // The next batch starts where this one ends.
+  claim if succeeds {
+    input.position() == (old input).position() + (result?.size else 0)
+  }
+
+  // A word is never cut in two, and the writing stops only where the input does.
+  claim if succeeds {
+    (result is some(batch) and batch.last() is some(byte) and byte.is_space())
+      or (last io.Reader.fill(_, asked) returned got
+        and (result?.size else 0) == got
+        and got < asked)
+  }
+
+  // A read that fails is never taken for the end.
+  claim if succeeds { io.Reader.fill never failed }
+
   var wanted = batch_bytes
   loop {
+    invariant wanted > 0
+
     available = input.fill(wanted)
     if available == 0 { return none }
     size = if available < wanted { available } else { piece.first_size(input.buffered(), wanted) }

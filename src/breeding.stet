@@ -46,6 +46,7 @@ pub fn Population.new(take writing: Writing, size: PopulationSize, edit rng: Rng
 
 pub fn Population.best(self) -> Candidate {
   claim result.score == true_score(result.layout, @writing)
+  claim @members.has(result) and every member in @members { result.score <= member.score }
 
   @members[0]
 }

@@ -111,6 +111,15 @@ fn print_source(writing: Writing, is_sample: Bool, seed: u64) {
 }
 
 fn breed(edit population: Population, generations: Size, edit rng: Rng) {
+  // Nothing is lost between one row of the table and the next.
+  claim before progress.Columns.row(_, _, shown) {
+    every progress.Columns.row(_, _, earlier) returned _ { shown <= earlier }
+  }
+
+  claim last progress.Columns.row(_, _, shown) returned _ and shown == population.best().score
+  claim population.best().score <= (old population).best().score
+  claim identical(population.writing, old population.writing)
+
   columns = progress.Columns(generations, population.best().score)
   Console.print("\n{columns.heading()}")
   var generation: Size = 0
@@ -146,6 +155,15 @@ fn counted(count: Int, noun: Str) -> Text {
 }
 
 fn main() -> u8 {
+  // The winner was bred on the writing that was read, and is as good as any score that was shown.
+  claim before print_winner(bred) {
+    last obtain_writing(_, _) returned obtained and identical(bred.writing, obtained)
+  }
+
+  claim before print_winner(bred) {
+    last progress.Columns.row(_, _, shown) returned _ and shown == bred.best().score
+  }
+
   options = cli.read<Options>("keybreed") catch e { return cli.report(e) }
   seed = options.seed else u64(Random.below(1_000_000))
   var rng = random.new(seed)

@@ -113,7 +113,7 @@ Where the proofs stop, and what's only tested:
 - **What's printed.** Ranking the shortlist and breaking its ties, the drawing, and the numbers beside
   it. test/recount.py reads the drawing from the built program, and works them out again. It also
   checks which characters make up a word, which the shortlist shares with its claim.
-
-Nothing checks that the scorer is still compiled to vector instructions. After a change to it, look
-at `stet asm score_all src/main.stet`, which with AVX-512 maps by vpermb, compares by vpsubb and
-totals by vpdpbusd.
+- **Vector instructions.** test/vectors.py reads the built scorer's machine code, and checks that it
+  maps, compares and totals in vectors with AVX2 and with AVX-512. It needs x86-64 Linux and objdump,
+  and is skipped elsewhere. The other scripts only run the code for this machine's processor. Run them
+  by `stet test --thorough --scripts`, since without `--thorough` they get a build with no vector code.

@@ -34,7 +34,7 @@ test "the table names each word's worst pair, and why" {
   expect describe(ranked("by hat all it kin by {"ab".repeat(20)}")) == """
     clumsiest words            uses  penalty  per stroke  worst pair
     by                            2       16         8.0  by: the index finger moves 3 rows
-    abababababababababababab…     1       78         1.9  ab: the same key twice
+    abababababababababababab…     1       78         2.0  ab: the same key twice
     hat                           1        5         1.7  at: a jump of 2 rows
     all                           1        4         1.3  al: a jump of 1 row
     it                            1        2         1.0  it: a jump of 1 row

@@ -24,12 +24,27 @@ pub fn clumsiest(layout: Layout, writing: Writing, count: Size) -> List<ClumsyWo
 
 fn rank(layout: Layout, candidates: shortlist.WordUses, count: Size) -> List<ClumsyWord> {
   var words = candidates.filter_map((word, uses) => assess(layout, word, uses))
-  words.sort_by(word => (-word.penalty_per_stroke(), -word.uses, word.spelling[..]))
+  words.sort_with((word, other) => word.comes_before(other))
   words.truncate(count)
   words
 }
 
-fn ClumsyWord.penalty_per_stroke(self) -> F64 { F64(@penalty) / F64(@spelling.size) }
+fn ClumsyWord.comes_before(self, other: ClumsyWord) -> Bool {
+  if @rate().is_above(other.rate()) { return true }
+  if other.rate().is_above(@rate()) { return false }
+  if @uses != other.uses { @uses > other.uses } else { @spelling < other.spelling }
+}
+
+// A penalty per stroke.
+data Rate { penalty: Int, strokes: Size }
+
+fn ClumsyWord.rate(self) -> Rate { Rate { penalty: @penalty, strokes: @spelling.size } }
+
+fn Rate.is_above(self, other: Rate) -> Bool {
+  F64(@penalty) / F64(@strokes) > F64(other.penalty) / F64(other.strokes)
+}
+
+fn Rate.in_tenths(self) -> Text { (F64(@penalty) / F64(@strokes)).to_fixed(1) }
 
 // Returns none for a word that has no penalty.
 fn assess(layout: Layout, word: [Symbol], uses: Int) -> ClumsyWord? {
@@ -73,7 +88,7 @@ pub fn describe(words: [ClumsyWord]) -> Text {
       "{word.spelling.first_bytes(max_shown_letters)}{ellipsis}",
       word.uses.with_commas(),
       word.penalty.with_commas(),
-      word.penalty_per_stroke().to_fixed(1),
+      word.rate().in_tenths(),
       "{word.worst_pair}: {word.reason}",
     ])
   }

@@ -101,3 +101,22 @@ test "words that the shortlist's rounding can't tell apart are still ranked exac
   text = each("{shorter} {shorter} {longer}", "{longer} {shorter} {shorter}")
   expect spellings(text, count: 1) == longer
 }
+
+test "the nearest rates are told apart and equal ones tie, however long the words are" {
+  (strokes, each_pair) = (10.pow(each(1..=16)), each(1..=comfort.max_penalty))
+  rate = Rate { penalty: each_pair * (strokes - 1), strokes }
+  one_longer = Rate { penalty: rate.penalty + each_pair, strokes: strokes + 1 }
+  tripled = Rate { penalty: 3 * rate.penalty, strokes: 3 * strokes }
+  expect one_longer.is_above(rate) and not rate.is_above(one_longer)
+  expect not tripled.is_above(rate) and not rate.is_above(tripled)
+}
+
+test "a rate is shown to the nearest tenth, and a half goes up" {
+  strokes = each(1..=60)
+  for penalty in 0..=comfort.max_penalty * strokes {
+    shown = Rate { penalty, strokes }.in_tenths()
+    tenths = shown.replace(".", "").to_int() else panic("it's a number")
+    expect shown[shown.size - 2] == '.'
+    expect (2 * tenths - 1) * strokes <= 20 * penalty < (2 * tenths + 1) * strokes
+  }
+}

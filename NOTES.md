@@ -36,3 +36,4 @@ None.
 - The ten clumsiest words are those with the most penalty per stroke, counting only the pairs inside
   the word, and no effort. A tie goes to the more common word, and then to alphabetical order. A word
   with no penalty isn't listed, and a long one is shown by its first 24 characters.
+- A penalty per stroke is compared exactly, and shown to the nearest tenth. A half is rounded up.

@@ -41,10 +41,13 @@ data Rate { penalty: Int, strokes: Size }
 fn ClumsyWord.rate(self) -> Rate { Rate { penalty: @penalty, strokes: @spelling.size } }
 
 fn Rate.is_above(self, other: Rate) -> Bool {
-  F64(@penalty) / F64(@strokes) > F64(other.penalty) / F64(other.strokes)
+  i128(@penalty) * other.strokes > i128(other.penalty) * @strokes
 }
 
-fn Rate.in_tenths(self) -> Text { (F64(@penalty) / F64(@strokes)).to_fixed(1) }
+fn Rate.in_tenths(self) -> Text {
+  tenths = (20 * @penalty + @strokes) / (2 * @strokes)  // A half is rounded up.
+  "{tenths / 10}.{tenths % 10}"
+}
 
 // Returns none for a word that has no penalty.
 fn assess(layout: Layout, word: [Symbol], uses: Int) -> ClumsyWord? {

@@ -4,13 +4,16 @@
 The other tests run vector code a lane at a time. This one runs the real instructions, and compares
 them with a count that's written from README.md's rules.
 """
+import heapq
 import os
 import random
 import re
 import subprocess
 from collections import Counter
+from fractions import Fraction
 
 CHARACTERS = "abcdefghijklmnopqrstuvwxyz .,'?-"
+FINGERS = ["index", "middle", "ring", "little"]
 ALPHABETICAL = {c: (i // 8, i % 8 // 2, i % 2) for i, c in enumerate(CHARACTERS)}
 
 
@@ -71,18 +74,30 @@ def check_scores(output):
     return winner, alphabetical
 
 
+def reason(strokes, pair):
+    (from_row, from_finger, _), (row, finger, _) = strokes[pair[0]], strokes[pair[1]]
+    if row == from_row:
+        return "the same key twice" if finger == from_finger else "a roll toward the little finger"
+    rows = ("1 row", "2 rows", "3 rows")[abs(row - from_row) - 1]
+    return f"the {FINGERS[finger]} finger moves {rows}" if finger == from_finger else f"a jump of {rows}"
+
+
 def check_words(output, strokes, text):
     uses = Counter(re.findall(r"[a-z](?:[a-z']*[a-z])?", text))
-    words = [(word, count, penalty(strokes, word)) for word, count in uses.items()]
-    words.sort(key=lambda entry: (-entry[2] / len(entry[0]), -entry[1], entry[0]))
-    expected = [(word[:24], count, cost) for word, count, cost in words if cost > 0][:10]
-    shown = re.findall(r"^([a-z']+)…? +([\d,]+) +([\d,]+) ", output, re.M)
-    assert [(word, number(count), number(cost)) for word, count, cost in shown] == expected
+    rates = {word: Fraction(cost, len(word)) for word in uses if (cost := penalty(strokes, word)) > 0}
+    expected = ["clumsiest words uses penalty per stroke worst pair" if rates else "No word is clumsy on it."]
+    for word in heapq.nsmallest(10, rates, key=lambda word: (-rates[word], -uses[word], word)):
+        shown = word if len(word) <= 24 else word[:24] + "…"
+        rate = int(10 * rates[word] + Fraction(1, 2)) / 10
+        worst = max((word[at : at + 2] for at in range(len(word) - 1)), key=lambda pair: penalty(strokes, pair))
+        expected.append(f"{shown} {uses[word]:,} {penalty(strokes, word):,} {rate} {worst}: {reason(strokes, worst)}")
+    assert [" ".join(line.split()) for line in output.split("\n\n")[-1].splitlines()] == expected
 
 
 def check_run(text, *options):
     print(f"{len(text)} strokes, with {' '.join(options)}")
     output = run("-", *options, text=text)
+    assert output.startswith(f"Read {sum(map(str.isalpha, text)):,} letter")
     strokes = drawn_strokes(output)
     assert check_scores(output) == (score(strokes, text), score(ALPHABETICAL, text))
     check_words(output, strokes, text)

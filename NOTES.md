@@ -1,7 +1,16 @@
 # Notes
 
 ## Open questions
-None.
+- Should an ellipsis (…) be typed as three full stops? Today it has no key, so "wait…what" is scored
+  as "wait what". The same goes for the rarer characters that stand for ordinary ones: the ligature in
+  "ﬁrﬆ" is lost, and "don´t" with an acute accent is two words. Typing them would change the keyboard
+  that a seed gives for any writing that has one.
+- Should `--population` have a limit? Today it has none, and a layout takes about 140 bytes, so a
+  population of billions runs until memory is gone. The alternative is to refuse one above some size,
+  with exit code 2.
+- Do x86-64 processors without AVX2 matter? Their copy of the scorer totals in vectors, but maps and
+  compares a byte at a time, which falls short of rule 6. Meeting it would take a look-up written for
+  16-byte vectors.
 
 ## Rules that must always hold
 1. Every letter has exactly one way to be typed, and no way of typing gives two letters.

@@ -91,20 +91,21 @@ Proved:
   src/typing.stet. Capitals are typed as small letters, and invisible characters and combining accents
   are dropped. A run of white space and characters with no key is one space, or nothing at either end,
   and the count of those with no key is exact. Cutting the writing into pieces after white space
-  changes none of that.
+  changes none of that. Each batch of the input ends after white space or where the input does.
 - **The shortlist.** It has only words of the writing. It has each with all its uses, unless the word
   has no penalty or ten others on the list have more penalty per stroke.
-- **The winner.** The best layout is the one that's handed over to be drawn, and to have its clumsiest
-  words found.
+- **The winner.** No layout but the best is handed over to be drawn, or to have its clumsiest words
+  found, and it was bred on the writing that was read. The scores that are handed to the progress
+  table never rise, and the last is the winner's.
 
 Where the proofs stop, and what's only tested:
 - **The charges.** The plain count takes them from src/comfort.stet and src/keyboard.stet, as the
   scorer does. Tests compare them with two separate counts that are written from the tables above.
 - **Characters beyond ASCII.** The proof takes Stet's word for how a run of them is folded, and for
-  which are invisible. Accents and ligatures are tested by example, and what's typed as `'` and `-`
-  on all of Unicode.
-- **The input.** Fetching a file in batches, counting its letters, the exit codes, and making up the
-  sample.
+  which are invisible or accents. Accented letters and ligatures are tested by example, combining
+  accents by the block, and what's typed as `'` and `-` on all of Unicode.
+- **The input.** That the batches hold the input's bytes and are all joined in order, that a failed
+  read stops the reading, counting the letters, the exit codes, and making up the sample.
 - **Whole generations.** That every child comes up for screening, that looking ahead skips only
   generations that change nothing, and which layouts live on behind the best. The tests compare these
   with making and sorting every child. The proof that the best never gets worse doesn't rest on them.

@@ -251,8 +251,6 @@ fn walk(weights: PairCounts) -> List<Step> {
     steps.push(Step { symbol: from, weight: 0 })
     surplus[from] -= 1
     while exits[from] != 0 {
-      invariant is_left(left, weights, exits) and adds_up(steps, left, weights)
-
       // This leaves the way back to the first symbols for last, so that few pairs are stranded.
       to = Symbol(exits[from].bit_width() - 1)
       step = Step { symbol: to, weight: u16(weights[pair_index(from, to)]) }

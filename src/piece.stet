@@ -119,6 +119,7 @@ simd fn transcribe_ascii(bytes: [u8], edit symbols: [Symbol]) -> (Size, Size) {
   simd512.enable()
   var at: Size = 0, keyless_count: Size = 0
   while at + block_size <= bytes.size {
+    // Every byte before this block is ASCII, and has been transcribed and counted.
     invariant has_read(bytes, symbols, at, keyless_count)
 
     var codes = [u8(0); block_size]

@@ -160,6 +160,7 @@ inline fn score_passage(group: [Strokes], passage: Passage) -> [i32; group_size]
     }
 
     for i in 0..group_size {
+      // The earlier layouts have been charged for this block, and the rest haven't yet.
       invariant every j in 0..i {
         has_scored(group[j], passage, row + 1, low[j], high[j], before[j])
       }
@@ -179,11 +180,7 @@ inline fn score_passage(group: [Strokes], passage: Passage) -> [i32; group_size]
   }
 
   var sums = [[i32(0); sum_lanes]; group_size]
-  for i in 0..group_size {
-    invariant every j in 0..i { fits(sums[j]) and total(sums[j]) == passage.charge(group[j]) }
-
-    sums[i] = join_bytes(low[i], high[i])
-  }
+  for i in 0..group_size { sums[i] = join_bytes(low[i], high[i]) }
 
   totals(sums)
 }

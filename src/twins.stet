@@ -28,6 +28,8 @@ pub inline fn strokes_of(left: Twin, right: Twin) -> (Strokes, Strokes) {
   father = positions(k => left.father.strokes[k], k => right.father.strokes[k])
   father_symbols = positions(k => left.father.symbols[k], k => right.father.symbols[k])
   inherited = halves(k => is_inherited(left.change, k), k => is_inherited(right.change, k))
+
+  // Each half of these rows has its own twin's parent.
   prove has_positions(mother, 0, left.mother.strokes)
     and has_positions(mother, stroke_count, right.mother.strokes)
   prove has_positions(father, 0, left.father.strokes)

@@ -1,16 +1,7 @@
 # Notes
 
 ## Open questions
-- Should an ellipsis (…) be typed as three full stops? Today it has no key, so "wait…what" is scored
-  as "wait what". The same goes for the rarer characters that stand for ordinary ones: the ligature in
-  "ﬁrﬆ" is lost, and "don´t" with an acute accent is two words. Typing them would change the keyboard
-  that a seed gives for any writing that has one.
-- Should `--population` have a limit? Today it has none, and a layout takes about 140 bytes, so a
-  population of billions runs until memory is gone. The alternative is to refuse one above some size,
-  with exit code 2.
-- Do x86-64 processors without AVX2 matter? Their copy of the scorer totals in vectors, but maps and
-  compares a byte at a time, which falls short of rule 6. Meeting it would take a look-up written for
-  16-byte vectors.
+None.
 
 ## Rules that must always hold
 1. Every letter has exactly one way to be typed, and no way of typing gives two letters.
@@ -21,6 +12,9 @@
 5. The same writing, options and seed give me the same keyboard again.
 6. A candidate may be scored on a digest of the writing, so long as the mapping, comparing and
    totaling use vector instructions, and each score is exactly the plain count of the whole writing.
+7. In the winner, no pinned character has moved, and no more have moved than I allowed.
+8. The winner never scores worse than the layout that I started from.
+9. A saved layout reads back as the very keyboard that was drawn.
 
 ## Other rules
 - Case and accents are ignored, so É is typed as e, and ß as ss. A common ligature, such as æ or ﬁ, is
@@ -37,12 +31,21 @@
 - Writing that isn't UTF-8, or has no letters, is refused with exit code 1. A wrong option or a file
   that can't be read gives 2.
 - With no `--seed`, each run picks a new seed and prints it.
-- Generation 0 is the alphabetical layout and shuffled ones. It's shown with up to ten later
-  generations, including the last.
-- A population has at least 2 layouts to start with. Of those with the same score, only the oldest
+- Without `--from`, generation 0 is the alphabetical layout and shuffled ones.
+- Generation 0 is shown with up to ten later generations, including the last.
+- A population has room for at least 2 layouts. Of those with the same score, only the oldest
   lives on. The count of layouts tried includes any repeats.
 - A word is a run of letters, with any apostrophes inside it. A hyphen splits it.
 - The ten clumsiest words are those with the most penalty per stroke, counting only the pairs inside
   the word, and no effort. A tie goes to the more common word, and then to alphabetical order. A word
   with no penalty isn't listed, and a long one is shown by its first 24 characters.
 - A penalty per stroke is compared exactly, and shown to the nearest tenth. A half is rounded up.
+- A layout file's first mistake is the first that's met in reading it from left to right. Only too
+  few rows has no line. An accented letter, a byte-order mark or a CR with no LF is a mistake.
+- `--save` makes a file that's missing. It refuses a folder, a device, a pipe, a file of only white
+  space and a file that it can't read. It looks again after breeding, and the save fails if the file
+  has become one of those, or anything else that isn't a layout.
+- `--pin` takes the next argument even if it starts with `-`. It may be empty, or given several
+  times. The space has to be spelled `_` or `␣`, so a plain one gives exit code 2.
+- If a run has several faults, the first of these is reported: the options, the `--from` file, the
+  `--save` file, the writing.

@@ -52,6 +52,13 @@ In each generation, the better layouts are likelier to be parents. A child takes
 from one parent and the rest from the other, and then swaps two characters, keys, rows or columns.
 The best of the parents and children live on.
 
+## Limits
+- `…`, `ﬆ` and `´` have no key. So "wait…what" is scored as "wait what", and "don´t" as two words.
+- The population has no cap, and costs memory: about 140 bytes for each layout. One of billions runs
+  until memory is gone.
+- On an x86-64 processor without AVX2, the scores are exact, but the scorer maps and compares a byte
+  at a time.
+
 ## How it's fast
 - **Reading.** The cores share the writing in pieces, and count how often each character follows each
   other (src/writing.stet). The counts become a *digest*, a string of about 900 characters that has

@@ -1,6 +1,6 @@
 // The 32 characters that the keyboard can type.
 
-const characters = "abcdefghijklmnopqrstuvwxyz .,'?-"
+pub const characters = "abcdefghijklmnopqrstuvwxyz .,'?-"
 pub const size = 32
 
 // A character's position in `characters`. It's one byte, so that a vector holds many.

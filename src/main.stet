@@ -11,6 +11,7 @@ import ./layout { Layout }
 import ./piece
 import ./progress
 import ./sample
+import ./saving
 import ./score { score }
 import ./writing { Draft, Writing }
 
@@ -20,13 +21,15 @@ data Options {
   generations: Size = 250,  // how many generations to breed
   population: PopulationSize = 32,  // how many layouts to try in each
   seed: u64?,  // repeat the run that printed this seed
+  save: cli.File?,  // write the winner to this layout file
 }
 
 Options is cli.Cli {
   file as "FILE",
   generations as "-g --generations N",
   population as "-p --population N",
-  seed as "-s --seed N"
+  seed as "-s --seed N",
+  save as "--save FILE"
 }
 
 const progress_lines = 10
@@ -133,6 +136,19 @@ fn breed(edit population: Population, generations: Size, edit rng: Rng) {
   }
 }
 
+// Returns the exit code.
+fn save_winner(path: Path, population: Population) -> u8 {
+  saving.save(path, population.best().layout) catch e { return report_unsaved(e) }
+  0
+}
+
+fn report_unsaved(failure: saving.Failure) -> u8 {
+  match failure {
+    :not_a_layout(name) => io.report(2, "keybreed: can't save: {name} isn't a layout")
+    :file_error(error) => io.report(2, "keybreed: can't save: {error}")
+  }
+}
+
 fn print_winner(population: Population) {
   // The keyboard that's drawn is the winner, and the words are worked out for that same layout.
   claim before drawing.draw(drawn) { drawn == population.best().layout }
@@ -165,6 +181,10 @@ fn main() -> u8 {
   }
 
   options = cli.read<Options>("keybreed") catch e { return cli.report(e) }
+  if options.save is some(file) {
+    saving.check_replaceable(file.path()) catch e { return report_unsaved(e) }
+  }
+
   seed = options.seed else u64(Random.below(1_000_000))
   var rng = random.new(seed)
   writing = obtain_writing(options.file, edit rng) catch e {
@@ -177,6 +197,9 @@ fn main() -> u8 {
   print_source(writing, options.file is none, seed)
   var population = Population(writing, options.population, edit rng)
   breed(edit population, options.generations, edit rng)
+
+  // It's saved first, since printing ends the run if nobody is reading any more.
+  exit_code = if options.save is some(file) { save_winner(file.path(), population) } else { 0 }
   print_winner(population)
-  0
+  exit_code
 }

@@ -1,10 +1,12 @@
 // These tests run the real main on a simulated machine.
-import server/scenarios { CommandResult, run_command, write_file }
+import server/scenarios { CommandResult, read_file, run_command, write_file }
+import ./layout_file
 
 const pangram = "The quick brown fox jumps over the lazy dog.\n"
+const mine = "uq lp dj .'\nas _n tw om\nef hc ry i,\ng? v- kz bx\n"
 
 fn with_tool(scene: fn()) {
-  scenarios.run(main, autostart: false, files: [("in", pangram)], scene)
+  scenarios.run(main, autostart: false, files: [("in", pangram), ("mine.keys", mine)], scene)
 }
 
 test "a seed repeats a run, from a file or standard input" with scenarios {
@@ -100,4 +102,42 @@ test "with no file, a sample is made up" with scenarios {
   with_tool(() => {
     expect run_command("-g 0 -p 2").stdout.starts_with("Made up 100,")
   })
+}
+
+test "saving writes the keyboard that's drawn, and changes nothing that's printed" with scenarios {
+  with_tool(() => {
+    write_file("empty", "")
+    name = each("new", "empty", "mine.keys")
+    result = run_command("in -g 2 -s 1 --save {name}")
+    expect result == run_command("in -g 2 -s 1")
+
+    saved = read_file(name) else panic("nothing was saved")
+    expect saved == layout_file.format(layout_file.parse(saved))
+    expect result.stdout.contains(drawing.draw(layout_file.parse(saved)))
+  })
+}
+
+test "a file that isn't a layout is never replaced" with scenarios {
+  with_tool(() => {
+    contents: Text = each(pangram, "\n", mine[..36], "{mine}My favorite!\n")
+    write_file("other", contents)
+    expect run_command("in --save other")
+      == CommandResult { exit_code: 2, stderr: "keybreed: can't save: other isn't a layout\n" }
+    expect saving.save("other", Layout.alphabetical()) fails :not_a_layout(_)
+    expect read_file("other") == contents
+  })
+}
+
+test "if saving fails, the winner is still shown and the old file is kept" with scenarios {
+  with_tool(() => {
+    scenarios.main_host().edit_disk(disk => { disk.free_bytes = 0 })
+    result = run_command("in -g 2 -s 1 --save {each("mine.keys", "nowhere/new")}")
+    expect result.exit_code == 2 and result.stderr.starts_with("keybreed: can't save: ")
+    expect result.stdout == run_command("in -g 2 -s 1").stdout
+    expect read_file("mine.keys") == mine
+  })
+}
+
+test "a crash leaves the old layout or the new one" with scenarios {
+  with_tool(() => scenarios.check_all_or_nothing("in -g 0 -p 2 -s 1 --save mine.keys"))
 }

@@ -9,6 +9,7 @@ import ./digest
 import ./layout { Layout }
 import ./leaps
 import ./leaps { Lanes, lane_count }
+import ./origin { Origin }
 import ./score { score, true_score }
 import ./variation
 import ./writing { Writing }
@@ -17,6 +18,7 @@ pub type PopulationSize = Int where it >= 2
 
 pub type Population {
   pub readonly writing: Writing,
+  pub readonly origin: Origin?,
   size: PopulationSize,
   members: List<Candidate>,       // The most comfortable come first.
   pub readonly tried_count: Int,  // The layouts that have been scored so far.
@@ -41,7 +43,17 @@ pub fn Population.new(take writing: Writing, size: PopulationSize, edit rng: Rng
   var layouts: List<Layout> = [Layout.alphabetical()]
   for _ in 1..size { layouts.push(variation.shuffled(edit rng)) }
   members = survivors(judge(layouts, writing), size)
-  Population { writing, size, members, tried_count: size, changed_at: size }
+  Population { writing, origin: none, size, members, tried_count: size, changed_at: size }
+}
+
+// Starts from the user's layout alone.
+pub fn Population.from_origin(
+  take writing: Writing,
+  size: PopulationSize,
+  origin: Origin,
+) -> Population {
+  members = judge([origin.layout], writing)
+  Population { writing, origin, size, members, tried_count: 1, changed_at: 1 }
 }
 
 pub fn Population.best(self) -> Candidate {
@@ -56,7 +68,12 @@ pub fn Population.advance(edit self, edit rng: Rng) {
   claim true_score(@best().layout, @writing) <= true_score((old self).best().layout, old @writing)
   claim identical(@writing, old @writing)
 
-  newcomers = @find_newcomers(edit rng)
+  newcomers = if @origin is some(origin) {
+    @find_allowed_newcomers(origin, edit rng)
+  } else {
+    @find_newcomers(edit rng)
+  }
+
   @tried_count += @size
   if newcomers.is_empty() { return }
   @changed_at = @tried_count
@@ -86,7 +103,8 @@ fn Population.admit(edit self, layout: Layout) {
 const min_settled = 512
 
 // Has the effect of calling `advance` this many times. Once the members have settled, generation
-// after generation has the same parents, so many generations can be scored at once.
+// after generation has the same parents, so many generations can be scored at once. That's
+// only done without an origin, since a restrained child takes no fixed count of random numbers.
 pub fn Population.advance_by(edit self, generations: Size, edit rng: Rng) {
   // The best layout never gets worse, on the same writing.
   claim true_score(@best().layout, @writing) <= true_score((old self).best().layout, old @writing)
@@ -95,7 +113,7 @@ pub fn Population.advance_by(edit self, generations: Size, edit rng: Rng) {
   var left = generations
   while left > 0 {
     settled = @tried_count - @changed_at
-    if settled >= min_settled {
+    if settled >= min_settled and @origin is none {
       // The square root balances the cost of each look against the work that a change wastes.
       ahead = min(left, (32 * settled.isqrt()).ceil_div(@size))
       quiet = @count_hopeless(ahead * @size, rng) / @size
@@ -156,6 +174,21 @@ fn Population.find_newcomers(self, edit rng: Rng) -> List<Layout> {
   newcomers
 }
 
+// A child has to be restrained before it's scored, so here every one is made.
+fn Population.find_allowed_newcomers(self, origin: Origin, edit rng: Rng) -> List<Layout> {
+  var newcomers = List<Layout>(), litter = Brood {}
+  for born in 0..@size by brood.max_size {
+    litter.draw(min(@size - born, brood.max_size), @members.size, edit rng)
+    for i in 0..litter.size {
+      var child = litter.mating(i).child(@members)
+      origin.restrain(edit child)
+      if @would_keep(score(child, @writing)) { newcomers.push(child) }
+    }
+  }
+
+  newcomers
+}
+
 fn Population.screen(self, edit litter: Brood, edit newcomers: List<Layout>) {
   // Every child that might live on is made.
   claim every i in 0..litter.size {
@@ -193,7 +226,12 @@ inline fn Population.is_hopeful(self, litter: Brood, i: Size) -> Bool {
   // So a child that would be the best so far is never passed over.
   claim if true_total < true_score(@members[0].layout, @writing) { result }
 
-  total = litter.scores[i]
+  @would_keep(litter.scores[i])
+}
+
+inline fn Population.would_keep(self, total: Int) -> Bool {
+  claim result == @has_room_for(total)
+
   if @members.size >= @size and total >= @members[@members.size - 1].score { return false }
   at = @members.partition_point(member => member.score < total)
   at == @members.size or @members[at].score != total

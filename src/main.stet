@@ -8,6 +8,8 @@ import ./breeding { Population, PopulationSize }
 import ./clumsy
 import ./drawing
 import ./layout { Layout }
+import ./layout_file
+import ./origin { Origin }
 import ./piece
 import ./progress
 import ./sample
@@ -22,6 +24,7 @@ data Options {
   population: PopulationSize = 32,  // how many layouts to try in each
   seed: u64?,  // repeat the run that printed this seed
   save: cli.File?,  // write the winner to this layout file
+  from: cli.File?,  // breed from the layout in this file
 }
 
 Options is cli.Cli {
@@ -29,7 +32,8 @@ Options is cli.Cli {
   generations as "-g --generations N",
   population as "-p --population N",
   seed as "-s --seed N",
-  save as "--save FILE"
+  save as "--save FILE",
+  from as "--from FILE"
 }
 
 const progress_lines = 10
@@ -105,6 +109,8 @@ fn obtain_writing(file: cli.FileOrDash?, edit rng: Rng) -> Writing {
   if file is some(named) { read_writing(named) } else { Writing(sample.make_up(edit rng)) }
 }
 
+fn read_layout(path: Path?) -> Layout? { layout_file.parse(io.read(try path)) }
+
 fn print_source(writing: Writing, is_sample: Bool, seed: u64) {
   verb = if is_sample { "Made up" } else { "Read" }
   Console.print("{verb} {counted(writing.letter_count(), "letter")}. The seed is {seed}.")
@@ -159,9 +165,18 @@ fn print_winner(population: Population) {
   winner = population.best()
   tried = counted(population.tried_count, "layout")
   best = winner.score.with_commas()
-  baseline = score(Layout.alphabetical(), population.writing).with_commas()
-  Console.print("\nThe best of {tried} scores {best}, against {baseline} in alphabetical order.\n")
+  (start, start_name) = match population.origin {
+    some(origin) => (origin.layout, "for your layout")
+    none => (Layout.alphabetical(), "in alphabetical order")
+  }
+
+  baseline = score(start, population.writing).with_commas()
+  Console.print("\nThe best of {tried} scores {best}, against {baseline} {start_name}.\n")
   Console.print(drawing.draw(winner.layout))
+  if population.origin is some(origin) {
+    Console.print("\n{drawing.list_moves(origin, winner.layout)}")
+  }
+
   words = clumsy.clumsiest(winner.layout, population.writing, clumsy_words)
   Console.print("\n{clumsy.describe(words).trim_end()}")
 }
@@ -181,6 +196,16 @@ fn main() -> u8 {
   }
 
   options = cli.read<Options>("keybreed") catch e { return cli.report(e) }
+  own_layout = read_layout(options.from?.path()) catch e {
+    return match e {
+      layout_file.Mistake(mistake) => io.report(
+        1,
+        "keybreed: the --from file isn't a layout: {system.unquoted_line(mistake.message())}",
+      )
+      io.Error(error) => io.report(2, "keybreed: {error}")
+    }
+  }
+
   if options.save is some(file) {
     saving.check_replaceable(file.path()) catch e { return report_unsaved(e) }
   }
@@ -195,7 +220,13 @@ fn main() -> u8 {
   }
 
   print_source(writing, options.file is none, seed)
-  var population = Population(writing, options.population, edit rng)
+  var population = if own_layout is some(layout) {
+    origin = Origin { layout, use_counts: writing.counts }
+    Population.from_origin(writing, options.population, origin)
+  } else {
+    Population(writing, options.population, edit rng)
+  }
+
   breed(edit population, options.generations, edit rng)
 
   // It's saved first, since printing ends the run if nobody is reading any more.

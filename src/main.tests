@@ -1,12 +1,20 @@
 // These tests run the real main on a simulated machine.
 import server/scenarios { CommandResult, read_file, run_command, write_file }
-import ./layout_file
 
 const pangram = "The quick brown fox jumps over the lazy dog.\n"
+const chat = """
+  Back soon, Bob. My bus is six minutes away, at the stop.
+  Can you bring the box of books? I'm in room 12.
+  """
 const mine = "uq lp dj .'\nas _n tw om\nef hc ry i,\ng? v- kz bx\n"
 
 fn with_tool(scene: fn()) {
-  scenarios.run(main, autostart: false, files: [("in", pangram), ("mine.keys", mine)], scene)
+  scenarios.run(
+    main,
+    autostart: false,
+    files: [("in", pangram), ("chat.txt", chat), ("mine.keys", mine)],
+    scene,
+  )
 }
 
 test "a seed repeats a run, from a file or standard input" with scenarios {
@@ -140,4 +148,77 @@ test "if saving fails, the winner is still shown and the old file is kept" with 
 
 test "a crash leaves the old layout or the new one" with scenarios {
   with_tool(() => scenarios.check_all_or_nothing("in -g 0 -p 2 -s 1 --save mine.keys"))
+}
+
+test "with no generations, my layout is just scored" with scenarios {
+  with_tool(() => {
+    write_file("loose", "\r\n  Uq\tLp  Dj .'\r\nAs ␣n Tw Om \r\n\r\nEf Hc Ry I,\r\nG? V- Kz Bx")
+    stdout = """
+      Read 73 letters. The seed is 1.
+      Took 2 characters with no key for spaces.
+
+      generation  best score
+               0         590
+
+      The best of 1 layout scores 590, against 590 for your layout.
+
+                 index   middle  ring    little
+               ┌───────┬───────┬───────┬───────┐
+           top │  U q  │  L p  │  D j  │  . '  │
+               ├───────┼───────┼───────┼───────┤
+          home │  A s  │  ␣ n  │  T w  │  O m  │
+               ├───────┼───────┼───────┼───────┤
+         lower │  E f  │  H c  │  R y  │  I ,  │
+               ├───────┼───────┼───────┼───────┤
+        bottom │  G ?  │  V -  │  K z  │  B x  │
+               └───────┴───────┴───────┴───────┘
+      Tap a key for its left character, and hold it for its right one. ␣ is the space.
+
+      Moved 0 characters.
+
+      clumsiest words  uses  penalty  per stroke  worst pair
+      bob                 1       24         8.0  bo: the little finger moves 2 rows
+      box                 1       24         8.0  bo: the little finger moves 2 rows
+      i'm                 1       21         7.0  i': the little finger moves 2 rows
+      bus                 1       17         5.7  us: the index finger moves 1 row
+      books               1       22         4.4  bo: the little finger moves 2 rows
+      six                 1       11         3.7  ix: the little finger moves 1 row
+      minutes             1       23         3.3  mi: the little finger moves 1 row
+      back                1        8         2.0  ba: a jump of 2 rows
+      room                1        6         1.5  ro: a jump of 1 row
+      bring               1        7         1.4  ng: a jump of 2 rows
+
+      """
+    expect run_command("chat.txt --from loose -g 0 -s 1") == CommandResult { exit_code: 0, stdout }
+  })
+}
+
+test "my layout wins unless another scores strictly lower" with scenarios {
+  with_tool(() => {
+    stdout = run_command("- --from mine.keys -s 4", input: "a a\n").stdout
+    expect stdout.ends_with("""
+      The best of 8,001 layouts scores 1, against 1 for your layout.
+
+      {drawing.draw(layout_file.parse(mine))}
+
+      Moved 0 characters.
+
+      No word is clumsy on it.
+
+      """)
+  })
+}
+
+test "a run with no layout to start from prints and writes nothing" with scenarios {
+  with_tool(() => {
+    write_file("twice", "\n{mine.replace("kz", "kE")}")
+    (name, exit_code, message) = each(
+      ("twice", 1, `the --from file isn't a layout: line 5: "E" appears twice`),
+      ("x", 2, `"x": no such file or folder`),
+    )
+
+    expect run_command("in --from {name} --save new")
+      == CommandResult { exit_code, stderr: "keybreed: {message}\n" }
+    expect read_file("new") is none
+  })
 }

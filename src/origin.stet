@@ -1,0 +1,40 @@
+// The user's own layout, and the limits on how a layout that's bred from it may differ.
+import ./alphabet
+import ./alphabet { Symbol }
+import ./layout { Layout }
+
+pub data Origin {
+  layout: Layout,
+  use_counts: [Size; alphabet.size],  // How often the writing has each symbol.
+}
+
+pub fn Origin.has_moved(self, symbol: Symbol, layout: Layout) -> Bool {
+  layout.strokes[symbol] != @layout.strokes[symbol]
+}
+
+// They're in the alphabet's order.
+pub fn Origin.moved(self, layout: Layout) -> List<Symbol> {
+  var moved = List<Symbol>()
+  moved.reserve(alphabet.size)
+  for symbol in 0..alphabet.size {
+    if @has_moved(Symbol(symbol), layout) { moved.push(Symbol(symbol)) }
+  }
+
+  moved
+}
+
+// Sends characters back to their own strokes until the layout obeys the limits.
+pub fn Origin.restrain(self, edit layout: Layout) { @return_unused(edit layout) }
+
+// An unused character only has to make way for one that's used.
+fn Origin.return_unused(self, edit layout: Layout) {
+  for symbol, count in @use_counts {
+    if count == 0 and @use_counts[layout.symbols[@layout.strokes[symbol]]] == 0 {
+      @send_back(Symbol(symbol), edit layout)
+    }
+  }
+}
+
+fn Origin.send_back(self, symbol: Symbol, edit layout: Layout) {
+  layout.exchange(layout.strokes[symbol], @layout.strokes[symbol])
+}

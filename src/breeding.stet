@@ -181,7 +181,7 @@ fn Population.find_allowed_newcomers(self, origin: Origin, edit rng: Rng) -> Lis
     litter.draw(min(@size - born, brood.max_size), @members.size, edit rng)
     for i in 0..litter.size {
       var child = litter.mating(i).child(@members)
-      origin.restrain(edit child)
+      origin.restrain(edit child, edit rng)
       if @would_keep(score(child, @writing)) { newcomers.push(child) }
     }
   }

@@ -1,3 +1,4 @@
+import ./alphabet { Symbol }
 import ./comfort
 import ./keyboard { Finger, Stroke }
 import ./variation { Mutation, Part, Variation }
@@ -123,4 +124,37 @@ test "the survivors are the best, with no score repeated" {
   candidates =
     [5, 3, 9, 3, 7, 5].map(total => Candidate { layout: Layout.alphabetical(), score: total })
   expect survivors(candidates, 3).map(candidate => candidate.score) == [3, 5, 7]
+}
+
+test "from an origin, every member obeys the limits, and the best never gets worse" (
+  seed: u32,
+  size: FewLayouts,
+  pinned: List<Symbol>,
+  max_moves: u8,
+  text: Text,
+) {
+  var rng = random.new(seed)
+  (mine, writing) = (variation.shuffled(edit rng), Writing(each(text, pangram)))
+  var origin = Origin { layout: mine, use_counts: writing.counts, max_moves: max_moves % 34 }
+  for symbol in pinned { origin.pins[symbol] = true }
+  typed = writing.symbols()
+  var population = Population.from_origin(writing, size, origin)
+  var last = Candidate { layout: mine, score: comfort.plain_score(mine, typed) }
+  expect population.members == [last]
+  for generation in 1..=4 {
+    population.advance(edit rng)
+    expect population.tried_count == 1 + generation * size
+    expect population.best() == last or population.best().score < last.score
+    last = population.best()
+    for member in population.members {
+      layout = member.layout
+      moved = mine.symbols.filter(symbol => layout.strokes[symbol] != mine.strokes[symbol])
+      expect member.score == comfort.plain_score(layout, typed)
+      expect moved.size <= origin.max_moves
+      for symbol in moved {
+        expect not pinned.has(symbol)
+        expect typed.has(symbol) or typed.has(layout.symbols[mine.strokes[symbol]])
+      }
+    }
+  }
 }

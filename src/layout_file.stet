@@ -41,6 +41,7 @@ pub type Problem =
 pub fn Problem.message(self) -> Text {
   match self {
     :not_utf8 => "it isn't UTF-8 text"
+    :no_key(' ') => "the space is spelled _"
     :no_key(character) => "{quoted(character)} has no key"
     :repeated(character) => "{quoted(character)} appears twice"
     :key_size => "a key must have two characters"

@@ -4,12 +4,13 @@ import cores
 import io
 import random { Rng }
 import system
+import ./alphabet
 import ./breeding { Population, PopulationSize }
 import ./clumsy
 import ./drawing
 import ./layout { Layout }
 import ./layout_file
-import ./origin { Origin }
+import ./origin { MoveCount, Origin, Pins }
 import ./piece
 import ./progress
 import ./sample
@@ -25,6 +26,8 @@ data Options {
   seed: u64?,  // repeat the run that printed this seed
   save: cli.File?,  // write the winner to this layout file
   from: cli.File?,  // breed from the layout in this file
+  pin: List<cli.AnyText>,  // keep these characters where --from has them, with _ for the space
+  moves: MoveCount?,  // let at most this many characters move from where --from has them
 }
 
 Options is cli.Cli {
@@ -33,7 +36,9 @@ Options is cli.Cli {
   population as "-p --population N",
   seed as "-s --seed N",
   save as "--save FILE",
-  from as "--from FILE"
+  from as "--from FILE",
+  pin as "--pin CHARS",
+  moves as "--moves N"
 }
 
 const progress_lines = 10
@@ -107,6 +112,30 @@ fn read_writing(file: cli.FileOrDash) -> Writing {
 
 fn obtain_writing(file: cli.FileOrDash?, edit rng: Rng) -> Writing {
   if file is some(named) { read_writing(named) } else { Writing(sample.make_up(edit rng)) }
+}
+
+fn read_options() -> (Options, Pins) {
+  options = cli.read<Options>("keybreed")
+  if options.from is none {
+    if not options.pin.is_empty() { fail cli.invalid("keybreed", "--pin needs --from") }
+    if options.moves is not none { fail cli.invalid("keybreed", "--moves needs --from") }
+  }
+
+  pins = parse_pins(options.pin.flat_map(pin => pin.text().char_list())) catch e {
+    fail cli.invalid("keybreed", "--pin: {system.unquoted_line(e.message())}")
+  }
+
+  (options, pins)
+}
+
+fn parse_pins(characters: [Char]) -> Pins {
+  var pins = [false; alphabet.size]
+  for character in characters {
+    symbol = layout_file.symbol_of(character) else fail layout_file.Problem.no_key(character)
+    pins[symbol] = true
+  }
+
+  pins
 }
 
 fn read_layout(path: Path?) -> Layout? { layout_file.parse(io.read(try path)) }
@@ -195,7 +224,7 @@ fn main() -> u8 {
     last progress.Columns.row(_, _, shown) returned _ and shown == bred.best().score
   }
 
-  options = cli.read<Options>("keybreed") catch e { return cli.report(e) }
+  (options, pins) = read_options() catch e { return cli.report(e) }
   own_layout = read_layout(options.from?.path()) catch e {
     return match e {
       layout_file.Mistake(mistake) => io.report(
@@ -221,7 +250,8 @@ fn main() -> u8 {
 
   print_source(writing, options.file is none, seed)
   var population = if own_layout is some(layout) {
-    origin = Origin { layout, use_counts: writing.counts }
+    max_moves = options.moves else alphabet.size
+    origin = Origin { layout, use_counts: writing.counts, pins, max_moves }
     Population.from_origin(writing, options.population, origin)
   } else {
     Population(writing, options.population, edit rng)

@@ -222,3 +222,47 @@ test "a run with no layout to start from prints and writes nothing" with scenari
     expect read_file("new") is none
   })
 }
+
+test "two moves improve my layout in its own file" with scenarios {
+  with_tool(() => {
+    stdout = run_command("chat.txt --from mine.keys --moves 2 --save mine.keys -g 60 -s 1").stdout
+    expect stdout.contains("The best of 1,921 layouts scores 505, against 590 for your layout.")
+    expect stdout.contains("""
+      ␣ is the space.
+
+      Moved 2 characters.
+      b from bottom little tap to top ring tap
+      d from top ring tap to bottom little tap
+
+      clumsiest words
+      """)
+    expect read_file("mine.keys") == "uq lp bj .'\nas _n tw om\nef hc ry i,\ng? v- kz dx\n"
+  })
+}
+
+test "limits that allow no exchange leave my layout as it is" with scenarios {
+  with_tool(() => {
+    all_but_b = `--pin "-?',.␣" --pin ACDEFGHIJKLMNOPQRSTUVWXYZz`
+    limits: Text = each("--moves 0", "--moves 1 --pin ''", all_but_b, "{all_but_b}b")
+    stdout = run_command("chat.txt --from mine.keys {limits} -g 3").stdout
+    expect stdout.contains("The best of 97 layouts scores 590, against 590 for your layout.")
+    expect stdout.contains("\n\nMoved 0 characters.\n\n")
+  })
+}
+
+test "wrong limits are refused" with scenarios {
+  with_tool(() => {
+    (options, message) = each(
+      ("--pin e", "--pin needs --from"),
+      ("--pin ''", "--pin needs --from"),
+      ("--moves 0", "--moves needs --from"),
+      ("--from mine.keys --pin e7", `--pin: "7" has no key`),
+      ("--from mine.keys --pin 'e t'", "--pin: the space is spelled _"),
+      ("--from mine.keys --moves -1", "--moves"),
+    )
+
+    result = run_command("in {options} --save new")
+    expect result.exit_code == 2 and result.stdout == "" and result.stderr.contains(message)
+    expect read_file("new") is none
+  })
+}

@@ -1,11 +1,19 @@
 // The user's own layout, and the limits on how a layout that's bred from it may differ.
+import random { Rng }
 import ./alphabet
 import ./alphabet { Symbol }
 import ./layout { Layout }
 
+// Whether each symbol has to stay on its stroke.
+pub type Pins = [Bool; alphabet.size]
+
+pub type MoveCount = Int where it >= 0
+
 pub data Origin {
   layout: Layout,
   use_counts: [Size; alphabet.size],  // How often the writing has each symbol.
+  pins: Pins = [false; alphabet.size],
+  max_moves: MoveCount = alphabet.size,
 }
 
 pub fn Origin.has_moved(self, symbol: Symbol, layout: Layout) -> Bool {
@@ -24,7 +32,19 @@ pub fn Origin.moved(self, layout: Layout) -> List<Symbol> {
 }
 
 // Sends characters back to their own strokes until the layout obeys the limits.
-pub fn Origin.restrain(self, edit layout: Layout) { @return_unused(edit layout) }
+pub fn Origin.restrain(self, edit layout: Layout, edit rng: Rng) {
+  for symbol, is_pinned in @pins {
+    if is_pinned { @send_back(Symbol(symbol), edit layout) }
+  }
+
+  // This ends, since sending a character back never displaces one that's on its own stroke.
+  loop {
+    @return_unused(edit layout)
+    moved = @moved(layout)
+    if moved.size <= @max_moves { return }
+    @send_back(moved[rng.below(moved.size)], edit layout)
+  }
+}
 
 // An unused character only has to make way for one that's used.
 fn Origin.return_unused(self, edit layout: Layout) {

@@ -7,7 +7,7 @@ test "an unused character only makes way for one that's used" (seed: u32) {
   for edit count in origin.use_counts { count = rng.below(2) }
   wild = variation.shuffled(edit rng)
   var layout = copy wild
-  origin.restrain(edit layout)
+  origin.restrain(edit layout, edit rng)
   for symbol, count in origin.use_counts {
     taker = layout.symbols[origin.layout.strokes[symbol]]
     if count > 0 {

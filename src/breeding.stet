@@ -11,6 +11,7 @@ import ./leaps
 import ./leaps { Lanes, lane_count }
 import ./origin { Origin }
 import ./score { score, true_score }
+import ./scout { Scout }
 import ./variation
 import ./writing { Writing }
 
@@ -19,6 +20,7 @@ pub type PopulationSize = Int where it >= 2
 pub type Population {
   pub readonly writing: Writing,
   pub readonly origin: Origin?,
+  scout: Scout? = none,  // It sets out from the origin in the first generation.
   size: PopulationSize,
   members: List<Candidate>,       // The most comfortable come first.
   pub readonly tried_count: Int,  // The layouts that have been scored so far.
@@ -69,7 +71,10 @@ pub fn Population.advance(edit self, edit rng: Rng) {
   claim identical(@writing, old @writing)
 
   newcomers = if @origin is some(origin) {
-    @find_allowed_newcomers(origin, edit rng)
+    var scout = @scout.take() else Scout(origin)
+    allowed = @find_allowed_newcomers(origin, edit scout, edit rng)
+    @scout = scout
+    allowed
   } else {
     @find_newcomers(edit rng)
   }
@@ -174,16 +179,28 @@ fn Population.find_newcomers(self, edit rng: Rng) -> List<Layout> {
   newcomers
 }
 
+// One child in this many is the members', and the rest are the scout's.
+const mating_interval = 4
+
 // A child has to be restrained before it's scored, so here every one is made.
-fn Population.find_allowed_newcomers(self, origin: Origin, edit rng: Rng) -> List<Layout> {
+fn Population.find_allowed_newcomers(
+  self,
+  origin: Origin,
+  edit scout: Scout,
+  edit rng: Rng,
+) -> List<Layout> {
   var newcomers = List<Layout>(), litter = Brood {}
-  for born in 0..@size by brood.max_size {
-    litter.draw(min(@size - born, brood.max_size), @members.size, edit rng)
-    for i in 0..litter.size {
-      var child = litter.mating(i).child(@members)
-      origin.restrain(edit child, edit rng)
-      if @would_keep(score(child, @writing)) { newcomers.push(child) }
+  for born in 0..@size {
+    child = if (@tried_count + born) % mating_interval == 0 {
+      litter.draw(1, @members.size, edit rng)
+      var layout = litter.mating(0).child(@members)
+      origin.restrain(edit layout, edit rng)
+      Candidate { layout, score: score(layout, @writing) }
+    } else {
+      scout.next_child(origin, @writing, edit rng)
     }
+
+    if @would_keep(child.score) { newcomers.push(child.layout) }
   }
 
   newcomers

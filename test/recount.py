@@ -9,8 +9,11 @@ import os
 import random
 import re
 import subprocess
+import tempfile
 from collections import Counter
 from fractions import Fraction
+from itertools import combinations, permutations
+from pathlib import Path
 
 CHARACTERS = "abcdefghijklmnopqrstuvwxyz .,'?-"
 FINGERS = ["index", "middle", "ring", "little"]
@@ -116,6 +119,42 @@ def check_long_run(line, repeats):
     assert check_scores(output) == (long_score(drawn_strokes(output)), long_score(ALPHABETICAL))
 
 
+def layout_file(strokes):
+    in_order = sorted(strokes, key=strokes.get)
+    return ("{}{} {}{} {}{} {}{}\n" * 4).format(*(character.replace(" ", "_") for character in in_order))
+
+
+def best_allowed(mine, text, free, moves):
+    """Tries every way to rearrange that many of the free characters."""
+    return min(
+        score({**mine, **dict(zip(chosen, strokes))}, text)
+        for chosen in combinations(free, moves)
+        for strokes in permutations(map(mine.get, chosen))
+    )
+
+
+def check_limited_run(text, free_count, moves, rng):
+    mine = dict(zip(rng.sample(CHARACTERS, 32), ALPHABETICAL.values()))
+    free = rng.sample(CHARACTERS, free_count)
+    pinned = "".join(c for c in CHARACTERS if c not in free).replace(" ", "_")
+    with tempfile.TemporaryDirectory() as folder:
+        file = Path(folder, "mine.keys")
+        file.write_text(layout_file(mine))
+        limits = ["--pin", pinned, "--moves", str(moves)]
+        output = run("-", "--from", file, "--save", file, *limits, "-g", "2000", "-s", "1", text=text)
+        print(output)
+        strokes = drawn_strokes(output)
+        assert file.read_text() == layout_file(strokes)
+
+    assert check_scores(output) == (score(strokes, text), score(mine, text))
+    assert score(strokes, text) == best_allowed(mine, text, free, moves)
+    moved = [c for c in CHARACTERS if strokes[c] != mine[c]]
+    assert re.findall(r"^(.) from ", output.replace("␣", " "), re.M) == moved
+    assert len(moved) <= moves and set(moved) <= set(free)
+    assert all(c in text or mine[c] in map(strokes.get, text) for c in moved)
+    check_words(output, strokes, text)
+
+
 def random_text(size, rng):
     """Starts with a letter, and has no space at its end or after another."""
     characters = ["e"]
@@ -135,6 +174,10 @@ check_run("ay" * 5000, "-g", "0", "-s", "1")  # The worst pair, in every lane.
 check_run(random_text(125_000, rng), "-s", "1")  # A whole run, at the size in SPEC.md.
 check_run(random_text(1_250_000, rng), "-g", "10", "-s", "1")
 check_long_run("the quick brown fox jumps over the lazy dog.", 3_500_000)  # It starts above a billion.
+
+for free_count, moves in [(32, 2), (32, 3), (18, 4), (12, 5), (9, 6), (7, 7)]:
+    for text in ["six big boxes", "the quick brown fox jumps over the lazy dog.", random_text(100, rng)]:
+        check_limited_run(text, free_count, moves, rng)
 
 # A run with no options makes up its sample, and breeds something far better than the alphabet.
 output = run("-s", "1")

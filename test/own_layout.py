@@ -1,0 +1,160 @@
+#!/usr/bin/env python3
+"""Runs the owner's examples of breeding from a layout, and saves where a fake disk can't.
+
+The examples that are quick to run are in src/main.tests.
+"""
+import os
+import subprocess
+import tempfile
+from pathlib import Path
+
+PROGRAM = os.path.abspath(os.environ["PROGRAM"])
+CHAT = "Back soon, Bob. My bus is six minutes away, at the stop. Can you bring the box of books? I'm in room 12.\n"
+MINE = "uq lp dj .'\nas _n tw om\nef hc ry i,\ng? v- kz bx\n"
+
+PINNED = """\
+Read 73 letters. The seed is 3.
+Took 2 characters with no key for spaces.
+
+generation  best score
+         0         590
+     2,000         514
+     4,000         514
+     6,000         514
+     8,000         514
+    10,000         514
+    12,000         514
+    14,000         514
+    16,000         514
+    18,000         514
+    20,000         514
+
+The best of 640,001 layouts scores 514, against 590 for your layout.
+
+           index   middle  ring    little
+         ┌───────┬───────┬───────┬───────┐
+     top │  U q  │  L p  │  D j  │  . '  │
+         ├───────┼───────┼───────┼───────┤
+    home │  A s  │  ␣ b  │  T w  │  O m  │
+         ├───────┼───────┼───────┼───────┤
+   lower │  E f  │  N c  │  R y  │  I ,  │
+         ├───────┼───────┼───────┼───────┤
+  bottom │  G ?  │  V -  │  K z  │  H x  │
+         └───────┴───────┴───────┴───────┘
+Tap a key for its left character, and hold it for its right one. ␣ is the space.
+
+Moved 3 characters.
+b from bottom little tap to home middle hold
+h from lower middle tap to bottom little tap
+n from home middle hold to lower middle tap
+
+clumsiest words  uses  penalty  per stroke  worst pair
+i'm                 1       21         7.0  i': the little finger moves 2 rows
+box                 1       13         4.3  ox: the little finger moves 2 rows
+six                 1       11         3.7  ix: the little finger moves 1 row
+minutes             1       25         3.6  mi: the little finger moves 1 row
+bus                 1       10         3.3  us: the index finger moves 1 row
+books               1       11         2.2  ok: a jump of 2 rows
+the                 2        6         2.0  th: a jump of 2 rows
+room                1        6         1.5  ro: a jump of 1 row
+back                1        4         1.0  ac: a jump of 1 row
+can                 1        3         1.0  an: a jump of 1 row
+"""
+
+TWO_MOVES = """\
+Read 73 letters. The seed is 1.
+Took 2 characters with no key for spaces.
+
+generation  best score
+         0         590
+     2,000         505
+     4,000         505
+     6,000         505
+     8,000         505
+    10,000         505
+    12,000         505
+    14,000         505
+    16,000         505
+    18,000         505
+    20,000         505
+
+The best of 640,001 layouts scores 505, against 590 for your layout.
+
+           index   middle  ring    little
+         ┌───────┬───────┬───────┬───────┐
+     top │  U q  │  L p  │  B j  │  . '  │
+         ├───────┼───────┼───────┼───────┤
+    home │  A s  │  ␣ n  │  T w  │  O m  │
+         ├───────┼───────┼───────┼───────┤
+   lower │  E f  │  H c  │  R y  │  I ,  │
+         ├───────┼───────┼───────┼───────┤
+  bottom │  G ?  │  V -  │  K z  │  D x  │
+         └───────┴───────┴───────┴───────┘
+Tap a key for its left character, and hold it for its right one. ␣ is the space.
+
+Moved 2 characters.
+b from bottom little tap to top ring tap
+d from top ring tap to bottom little tap
+
+clumsiest words  uses  penalty  per stroke  worst pair
+i'm                 1       21         7.0  i': the little finger moves 2 rows
+box                 1       14         4.7  ox: the little finger moves 2 rows
+six                 1       11         3.7  ix: the little finger moves 1 row
+bring               1       18         3.6  br: the ring finger moves 2 rows
+minutes             1       23         3.3  mi: the little finger moves 1 row
+bus                 1        9         3.0  us: the index finger moves 1 row
+books               1       12         2.4  ok: a jump of 2 rows
+room                1        6         1.5  ro: a jump of 1 row
+back                1        5         1.3  ac: a jump of 1 row
+bob                 1        3         1.0  bo: a jump of 1 row
+"""
+
+ONE_MOVE = """\
+Read 11 letters. The seed is 2.
+
+generation  best score
+         0          98
+         1          98
+         2          98
+         3          98
+
+The best of 97 layouts scores 98, against 98 for your layout.
+
+           index   middle  ring    little
+         ┌───────┬───────┬───────┬───────┐
+     top │  U q  │  L p  │  B j  │  . '  │
+         ├───────┼───────┼───────┼───────┤
+    home │  A s  │  ␣ n  │  T w  │  O m  │
+         ├───────┼───────┼───────┼───────┤
+   lower │  E f  │  H c  │  R y  │  I ,  │
+         ├───────┼───────┼───────┼───────┤
+  bottom │  G ?  │  V -  │  K z  │  D x  │
+         └───────┴───────┴───────┴───────┘
+Tap a key for its left character, and hold it for its right one. ␣ is the space.
+
+Moved 0 characters.
+
+clumsiest words  uses  penalty  per stroke  worst pair
+boxes               1       24         4.8  ox: the little finger moves 2 rows
+six                 1       11         3.7  ix: the little finger moves 1 row
+big                 1        6         2.0  bi: a jump of 2 rows
+"""
+
+
+def check(options, expected, text="", exit_code=0):
+    done = subprocess.run([PROGRAM, *options.split()], input=text.encode(), stdout=subprocess.PIPE, timeout=100)
+    assert (done.returncode, done.stdout.decode()) == (exit_code, expected), f"{options}:\n{done.stdout.decode()}"
+
+
+with tempfile.TemporaryDirectory() as folder:
+    os.chdir(folder)
+    Path("chat.txt").write_text(CHAT)
+    Path("mine.keys").write_text(MINE)
+    check("chat.txt --from mine.keys --pin AcdEfgijkmopqrtuvwxyz_.,'?-e --moves 3 -g 20000 -s 3", PINNED)
+    check("chat.txt --from mine.keys --moves 2 --save mine.keys -g 20000 -s 1", TWO_MOVES)
+    check("- --from mine.keys --moves 1 -g 3 -s 2", ONE_MOVE, text="Six big boxes\n")
+
+    os.mkfifo("pipe")
+    for name in ["chat.txt", "pipe", ".", "/dev/zero"]:
+        check(f"chat.txt --save {name}", "", exit_code=2)
+    assert Path("chat.txt").read_text() == CHAT

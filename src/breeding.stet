@@ -19,8 +19,7 @@ pub type PopulationSize = Int where it >= 2
 
 pub type Population {
   pub readonly writing: Writing,
-  pub readonly origin: Origin?,
-  scout: Scout? = none,  // It sets out from the origin in the first generation.
+  scout: Scout?,  // There's one when breeding from the user's layout.
   size: PopulationSize,
   members: List<Candidate>,       // The most comfortable come first.
   pub readonly tried_count: Int,  // The layouts that have been scored so far.
@@ -29,6 +28,15 @@ pub type Population {
   // Each member's score is its own.
   claim every member in @members { member.score == true_score(member.layout, @writing) }
   claim are_ranked(@members) and @members.size <= @size
+  claim every member in @members { is_allowed(member.layout, @scout?.origin) }
+  // The user's layout is the best until another scores strictly lower.
+  claim if @scout?.origin is some(origin) {
+    @members[0].layout == origin.layout or @members[0].score < true_score(origin.layout, @writing)
+  }
+
+spec fn is_allowed(layout: Layout, origin: Origin?) -> Bool {
+  if origin is some(limits) { limits.allows(layout) } else { true }
+}
 
 // The most comfortable come first, and no two have the same score.
 spec fn are_ranked(members: [Candidate]) -> Bool {
@@ -39,13 +47,13 @@ spec fn are_ranked(members: [Candidate]) -> Bool {
 
 // Starts from the alphabetical layout and some shuffled ones.
 pub fn Population.new(take writing: Writing, size: PopulationSize, edit rng: Rng) -> Population {
-  claim identical(result.writing, old writing)
+  claim identical(result.writing, old writing) and result.origin() is none
   claim result.best().score <= true_score(Layout.alphabetical(), result.writing)
 
   var layouts: List<Layout> = [Layout.alphabetical()]
   for _ in 1..size { layouts.push(variation.shuffled(edit rng)) }
   members = survivors(judge(layouts, writing), size)
-  Population { writing, origin: none, size, members, tried_count: size, changed_at: size }
+  Population { writing, scout: none, size, members, tried_count: size, changed_at: size }
 }
 
 // Starts from the user's layout alone.
@@ -54,9 +62,13 @@ pub fn Population.from_origin(
   size: PopulationSize,
   origin: Origin,
 ) -> Population {
+  claim identical(result.writing, old writing) and result.origin() == origin
+
   members = judge([origin.layout], writing)
-  Population { writing, origin, size, members, tried_count: 1, changed_at: 1 }
+  Population { writing, scout: Scout(origin), size, members, tried_count: 1, changed_at: 1 }
 }
+
+pub fn Population.origin(self) -> Origin? { @scout?.origin }
 
 pub fn Population.best(self) -> Candidate {
   claim result.score == true_score(result.layout, @writing)
@@ -68,11 +80,11 @@ pub fn Population.best(self) -> Candidate {
 pub fn Population.advance(edit self, edit rng: Rng) {
   // The best layout never gets worse, on the same writing.
   claim true_score(@best().layout, @writing) <= true_score((old self).best().layout, old @writing)
-  claim identical(@writing, old @writing)
+  claim identical(@writing, old @writing) and @origin() == (old self).origin()
 
-  newcomers = if @origin is some(origin) {
-    var scout = @scout.take() else Scout(origin)
-    allowed = @find_allowed_newcomers(origin, edit scout, edit rng)
+  newcomers = if @scout is some(before) {
+    var scout = before
+    allowed = @find_allowed_newcomers(edit scout, edit rng)
     @scout = scout
     allowed
   } else {
@@ -94,8 +106,9 @@ const max_insertions = 16
 
 // Does what `survivors` would with one more candidate.
 fn Population.admit(edit self, layout: Layout) {
+  proved require is_allowed(layout, @origin())
   claim @members[0].score == min((old @members)[0].score, true_score(layout, @writing))
-  claim identical(@writing, old @writing)
+  claim identical(@writing, old @writing) and @origin() == (old self).origin()
 
   newcomer = Candidate { layout, score: score(layout, @writing) }
   at = @members.find_where(member => member.score >= newcomer.score) else @members.size
@@ -113,12 +126,12 @@ const min_settled = 512
 pub fn Population.advance_by(edit self, generations: Size, edit rng: Rng) {
   // The best layout never gets worse, on the same writing.
   claim true_score(@best().layout, @writing) <= true_score((old self).best().layout, old @writing)
-  claim identical(@writing, old @writing)
+  claim identical(@writing, old @writing) and @origin() == (old self).origin()
 
   var left = generations
   while left > 0 {
     settled = @tried_count - @changed_at
-    if settled >= min_settled and @origin is none {
+    if settled >= min_settled and @scout is none {
       // The square root balances the cost of each look against the work that a change wastes.
       ahead = min(left, (32 * settled.isqrt()).ceil_div(@size))
       quiet = @count_hopeless(ahead * @size, rng) / @size
@@ -183,21 +196,19 @@ fn Population.find_newcomers(self, edit rng: Rng) -> List<Layout> {
 const mating_interval = 4
 
 // A child has to be restrained before it's scored, so here every one is made.
-fn Population.find_allowed_newcomers(
-  self,
-  origin: Origin,
-  edit scout: Scout,
-  edit rng: Rng,
-) -> List<Layout> {
+fn Population.find_allowed_newcomers(self, edit scout: Scout, edit rng: Rng) -> List<Layout> {
+  claim every layout in result { scout.origin.allows(layout) }
+  claim scout.origin == old scout.origin
+
   var newcomers = List<Layout>(), litter = Brood {}
   for born in 0..@size {
     child = if (@tried_count + born) % mating_interval == 0 {
       litter.draw(1, @members.size, edit rng)
       var layout = litter.mating(0).child(@members)
-      origin.restrain(edit layout, edit rng)
+      scout.origin.restrain(edit layout, edit rng)
       Candidate { layout, score: score(layout, @writing) }
     } else {
-      scout.next_child(origin, @writing, edit rng)
+      scout.next_child(@writing, edit rng)
     }
 
     if @would_keep(child.score) { newcomers.push(child.layout) }
@@ -262,6 +273,10 @@ fn judge(layouts: [Layout], writing: Writing) -> List<Candidate> {
 fn survivors(take candidates: List<Candidate>, size: PopulationSize) -> List<Candidate> {
   claim every candidate in old candidates { result.size > 0 and result[0].score <= candidate.score }
   claim every survivor in result { (old candidates).has(survivor) }
+  claim if (old candidates).first() is some(oldest) {
+    result[0] == oldest or result[0].score < oldest.score
+  }
+
   claim are_ranked(result) and result.size <= size
 
   candidates.sort_by_int(candidate => candidate.score)

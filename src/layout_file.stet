@@ -8,9 +8,28 @@ import ./layout { Layout }
 const strokes_per_key = 2
 const strokes_per_row = 8
 
+// Whether these bytes are the layout in exactly the form that's saved, with three for each key.
+pub spec fn spells(bytes: [u8], layout: Layout) -> Bool {
+  bytes.size == 48 and every at, byte in bytes { byte == byte_at(layout, at) }
+}
+
+spec fn byte_at(layout: Layout, at: Int) -> u8 {
+  require 0 <= at < 48
+
+  if at % 12 == 11 { return '\n' }
+  if at % 3 == 2 { return ' ' }
+  symbol = layout.symbols[at - at / 3]
+  if symbol == alphabet.space { '_' } else { alphabet.characters[symbol] }
+}
+
 pub fn format(layout: Layout) -> Text {
+  claim spells(result, layout)
+
   var text = ""
   for stroke, symbol in layout.symbols {
+    invariant text.size == stroke + stroke / 2
+    invariant every at in 0..text.size { text[at] == byte_at(layout, at) }
+
     text.push(if symbol == alphabet.space { '_' } else { alphabet.characters[symbol] })
     if (stroke + 1) % strokes_per_key == 0 {
       text.push(if (stroke + 1) % strokes_per_row == 0 { '\n' } else { ' ' })
@@ -66,8 +85,18 @@ pub fn Mistake.message(self) -> Text {
 
 // Fails with the first mistake.
 pub fn parse(bytes: [u8]) -> Layout {
+  // What was saved is always accepted, and is the same layout.
+  claim every saved: Layout {
+    if spells(bytes, saved) { succeeds and result == saved }
+  }
+
   var reader = Reader { layout: Layout.alphabetical() }, at = 0
   while at < bytes.size {
+    invariant 0 <= at <= bytes.size
+    invariant every saved: Layout {
+      if spells(bytes, saved) { reader.has_read(saved, at) }
+    }
+
     (character, size) = bytes.decode_char(at) else fail reader.mistake(:not_utf8)
     at += size
     match character {
@@ -89,6 +118,16 @@ type Reader {
   on_key: Size = 0,
   on_line: Size = 0,
   line: Int = 1,
+}
+
+// Whether it's where this many bytes of a saved layout should leave it.
+spec fn Reader.has_read(self, saved: Layout, count: Int) -> Bool {
+  @placed == count - count / 3
+    and @on_key == count % 3
+    and @on_line == @placed - count / 12 * strokes_per_row
+    and every stroke: Stroke {
+      stroke >= @placed or @layout.symbols[stroke] == saved.symbols[stroke]
+    }
 }
 
 fn Reader.mistake(self, problem: Problem) -> Mistake { Mistake { problem, line: @line } }

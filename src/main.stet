@@ -15,7 +15,7 @@ import ./piece
 import ./progress
 import ./sample
 import ./saving
-import ./score { score }
+import ./score { score, true_score }
 import ./writing { Draft, Writing }
 
 // Breeds a layout for a sixteen-key keyboard that suits your writing.
@@ -157,6 +157,7 @@ fn breed(edit population: Population, generations: Size, edit rng: Rng) {
   claim last progress.Columns.row(_, _, shown) returned _ and shown == population.best().score
   claim population.best().score <= (old population).best().score
   claim identical(population.writing, old population.writing)
+  claim population.origin() == (old population).origin()
 
   columns = progress.Columns(generations, population.best().score)
   Console.print("\n{columns.heading()}")
@@ -194,7 +195,7 @@ fn print_winner(population: Population) {
   winner = population.best()
   tried = counted(population.tried_count, "layout")
   best = winner.score.with_commas()
-  (start, start_name) = match population.origin {
+  (start, start_name) = match population.origin() {
     some(origin) => (origin.layout, "for your layout")
     none => (Layout.alphabetical(), "in alphabetical order")
   }
@@ -202,7 +203,7 @@ fn print_winner(population: Population) {
   baseline = score(start, population.writing).with_commas()
   Console.print("\nThe best of {tried} scores {best}, against {baseline} {start_name}.\n")
   Console.print(drawing.draw(winner.layout))
-  if population.origin is some(origin) {
+  if population.origin() is some(origin) {
     Console.print("\n{drawing.list_moves(origin, winner.layout)}")
   }
 
@@ -214,6 +215,18 @@ fn counted(count: Int, noun: Str) -> Text {
   "{count.with_commas()} {noun}{if count == 1 { "" } else { "s" }}"
 }
 
+spec fn is_improvement(
+  winner: Layout,
+  start: Layout,
+  writing: Writing,
+  pins: Pins,
+  moves: MoveCount?,
+) -> Bool {
+  max_moves = moves else alphabet.size
+  Origin { layout: start, use_counts: writing.counts, pins, max_moves }.allows(winner)
+    and (winner == start or true_score(winner, writing) < true_score(start, writing))
+}
+
 fn main() -> u8 {
   // The winner was bred on the writing that was read, and is as good as any score that was shown.
   claim before print_winner(bred) {
@@ -223,6 +236,24 @@ fn main() -> u8 {
   claim before print_winner(bred) {
     last progress.Columns.row(_, _, shown) returned _ and shown == bred.best().score
   }
+
+  // It obeys the limits that were given, and it's the user's own layout unless it scores lower.
+  claim before print_winner(bred) {
+    last read_options() returned (given, pinned)
+      and last read_layout(_) returned own
+      and if own is some(start) {
+        is_improvement(bred.best().layout, start, bred.writing, pinned, given.moves)
+      }
+  }
+
+  // What's saved spells the winner, so it reads back as the keyboard that's drawn.
+  claim before print_winner(bred) {
+    every io.save(_, saved, _) returned _ { layout_file.spells(saved, bred.best().layout) }
+  }
+
+  // A file is only written once it's been found fit to replace.
+  claim before io.save(path, _, _) { last saving.check_replaceable(path) returned _ }
+  claim never uses files except [files.read, io.save]
 
   (options, pins) = read_options() catch e { return cli.report(e) }
   own_layout = read_layout(options.from?.path()) catch e {

@@ -16,12 +16,38 @@ pub data Origin {
   max_moves: MoveCount = alphabet.size,
 }
 
-pub fn Origin.has_moved(self, symbol: Symbol, layout: Layout) -> Bool {
+fn Origin.has_moved(self, symbol: Symbol, layout: Layout) -> Bool {
   layout.strokes[symbol] != @layout.strokes[symbol]
+}
+
+pub spec fn Origin.moved_count(self, layout: Layout) -> Int {
+  range_list(0, alphabet.size).count(symbol => layout.strokes[symbol] != @layout.strokes[symbol])
+}
+
+pub spec fn Origin.keeps_pins(self, layout: Layout) -> Bool {
+  every symbol in 0..alphabet.size {
+    if @pins[symbol] { layout.strokes[symbol] == @layout.strokes[symbol] }
+  }
+}
+
+// An unused character is on its own stroke, unless one that's used has taken it.
+pub spec fn Origin.spares(self, symbol: Symbol, layout: Layout) -> Bool {
+  taker = layout.symbols[@layout.strokes[symbol]]
+  @use_counts[symbol] > 0 or taker == symbol or @use_counts[taker] > 0
+}
+
+pub spec fn Origin.allows(self, layout: Layout) -> Bool {
+  opaque
+
+  @keeps_pins(layout)
+    and @moved_count(layout) <= @max_moves
+    and every symbol: Symbol { @spares(symbol, layout) }
 }
 
 // They're in the alphabet's order.
 pub fn Origin.moved(self, layout: Layout) -> List<Symbol> {
+  claim result.size == @moved_count(layout)
+
   var moved = List<Symbol>()
   moved.reserve(alphabet.size)
   for symbol in 0..alphabet.size {
@@ -33,12 +59,20 @@ pub fn Origin.moved(self, layout: Layout) -> List<Symbol> {
 
 // Sends characters back to their own strokes until the layout obeys the limits.
 pub fn Origin.restrain(self, edit layout: Layout, edit rng: Rng) {
+  claim @allows(layout)
+
   for symbol, is_pinned in @pins {
+    invariant every done in 0..symbol {
+      if @pins[done] { layout.strokes[done] == @layout.strokes[done] }
+    }
+
     if is_pinned { @send_back(Symbol(symbol), edit layout) }
   }
 
   // This ends, since sending a character back never displaces one that's on its own stroke.
   loop {
+    invariant @keeps_pins(layout)
+
     @return_unused(edit layout)
     moved = @moved(layout)
     if moved.size <= @max_moves { return }
@@ -48,7 +82,13 @@ pub fn Origin.restrain(self, edit layout: Layout, edit rng: Rng) {
 
 // An unused character only has to make way for one that's used.
 fn Origin.return_unused(self, edit layout: Layout) {
+  claim every symbol: Symbol { @spares(symbol, layout) }
+  claim if @keeps_pins(old layout) { @keeps_pins(layout) }
+
   for symbol, count in @use_counts {
+    invariant every done: Symbol { done >= symbol or @spares(done, layout) }
+    invariant if @keeps_pins(old layout) { @keeps_pins(layout) }
+
     if count == 0 and @use_counts[layout.symbols[@layout.strokes[symbol]]] == 0 {
       @send_back(Symbol(symbol), edit layout)
     }

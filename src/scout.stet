@@ -20,14 +20,16 @@ const line_length = 500
 const mutation_count = 4
 
 pub type Scout {
+  pub readonly origin: Origin,
   free: List<Symbol> = [],    // The symbols that aren't pinned.
   used: List<Symbol> = [],    // Those of them that the writing has.
   parent: Candidate? = none,  // The best of this line so far.
   child_count: Size = 0,
 }
+  claim if @parent is some(parent) { @origin.allows(parent.layout) }
 
 pub fn Scout.new(origin: Origin) -> Scout {
-  var scout = Scout {}
+  var scout = Scout { origin }
   for symbol, is_pinned in origin.pins {
     if not is_pinned { scout.free.push(Symbol(symbol)) }
   }
@@ -36,24 +38,28 @@ pub fn Scout.new(origin: Origin) -> Scout {
   scout
 }
 
-pub fn Scout.next_child(edit self, origin: Origin, writing: Writing, edit rng: Rng) -> Candidate {
+pub fn Scout.next_child(edit self, writing: Writing, edit rng: Rng) -> Candidate {
+  claim @origin.allows(result.layout) and @origin == old @origin
+
   if @child_count % line_length == 0 { @parent = none }
   @child_count += 1
-  layout = @mutated(@parent?.layout else origin.layout, origin, edit rng)
+  layout = @mutated(@parent?.layout else @origin.layout, edit rng)
   child = Candidate { layout, score: score(layout, writing) }
   is_worse = @parent is some(parent) and child.score > parent.score
   if not is_worse { @parent = child }
   child
 }
 
-fn Scout.mutated(self, parent: Layout, origin: Origin, edit rng: Rng) -> Layout {
+fn Scout.mutated(self, parent: Layout, edit rng: Rng) -> Layout {
+  claim @origin.allows(result) or result == parent
+
   var lightest = parent, least_effort = Int.max_value()
   for _ in 0..mutation_count {
     (some(a), some(b)) = (rng.choice(@used), rng.choice(@free)) else break
     var layout = parent
     layout.exchange(layout.strokes[a], layout.strokes[b])
-    origin.restrain(edit layout, edit rng)
-    effort = total_effort(layout, origin.use_counts)
+    @origin.restrain(edit layout, edit rng)
+    effort = total_effort(layout, @origin.use_counts)
     if effort < least_effort and layout != parent { (lightest, least_effort) = (layout, effort) }
   }
 

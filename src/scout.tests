@@ -14,9 +14,9 @@ test "a scout finds the best exchange by itself, and starts afresh" {
   }
 
   var scout = Scout(origin)
-  for _ in 0..line_length { _ = scout.next_child(origin, writing, edit rng) }
+  for _ in 0..line_length { _ = scout.next_child(writing, edit rng) }
   expect scout.parent?.score == best
 
-  child = scout.next_child(origin, writing, edit rng)
+  child = scout.next_child(writing, edit rng)
   expect child.score > best and scout.parent == child
 }

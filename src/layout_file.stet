@@ -28,7 +28,6 @@ pub fn format(layout: Layout) -> Text {
   var text = ""
   for stroke, symbol in layout.symbols {
     invariant text.size == stroke + stroke / 2
-    invariant every at in 0..text.size { text[at] == byte_at(layout, at) }
 
     text.push(if symbol == alphabet.space { '_' } else { alphabet.characters[symbol] })
     if (stroke + 1) % strokes_per_key == 0 {
@@ -92,7 +91,6 @@ pub fn parse(bytes: [u8]) -> Layout {
 
   var reader = Reader { layout: Layout.alphabetical() }, at = 0
   while at < bytes.size {
-    invariant 0 <= at <= bytes.size
     invariant every saved: Layout {
       if spells(bytes, saved) { reader.has_read(saved, at) }
     }

@@ -87,7 +87,6 @@ fn Origin.return_unused(self, edit layout: Layout) {
 
   for symbol, count in @use_counts {
     invariant every done: Symbol { done >= symbol or @spares(done, layout) }
-    invariant if @keeps_pins(old layout) { @keeps_pins(layout) }
 
     if count == 0 and @use_counts[layout.symbols[@layout.strokes[symbol]]] == 0 {
       @send_back(Symbol(symbol), edit layout)

@@ -160,11 +160,12 @@ inline fn score_passage(group: [Strokes], passage: Passage) -> [i32; group_size]
     }
 
     for i in 0..group_size {
-      // The earlier layouts have been charged for this block, and the rest haven't yet.
+      // The earlier layouts have been charged for this block.
       invariant every j in 0..i {
         has_scored(group[j], passage, row + 1, low[j], high[j], before[j])
       }
 
+      // The rest haven't yet.
       invariant every j in i..group_size {
         has_scored(group[j], passage, row, low[j], high[j], before[j])
       }

@@ -30,6 +30,30 @@ again              57       27         5.4  ag: the index finger moves 2 rows
 …
 ```
 
+## Keeping a layout, and improving it
+    tmp/main --seed 1 --save mine.keys              # writes the winner to a layout file
+    tmp/main chat.txt --from mine.keys -g 0         # scores it on other writing
+    tmp/main chat.txt --from mine.keys --moves 2    # breeds from it, and moves at most 2 characters
+    tmp/main chat.txt --from mine.keys --pin eta_ --save mine.keys
+
+A layout file has a line for each row, top first, and four keys on each, index finger first. A key is
+its tapped character and then its held one, with `_` for the space. It may also be written with
+capitals, `␣`, extra spaces and tabs, blank lines, CRLF or no last newline.
+
+    uq lp dj .'
+    as _n tw om
+    ef hc ry i,
+    g? v- kz bx
+
+- **`--save FILE`** replaces only an empty file or a layout, and refuses any other before breeding.
+  If saving fails, the winner is still shown and the old file is kept. Both give exit code 2.
+- **`--from FILE`** starts from your layout alone, which wins unless another scores strictly lower. A
+  character that the writing never uses only moves to make way for one that it does. Each move is
+  listed below the drawing, as in "b from bottom little tap to top ring tap". A file that isn't a
+  layout gives its first mistake and exit code 1, and one that can't be read gives 2.
+- **`--pin CHARS`** keeps those characters on their strokes. They're spelled as in a file.
+- **`--moves N`** lets at most N characters move. It works with `--pin`, and both need `--from`.
+
 ## The keyboard and the score
 One hand works four rows of four keys, with a finger for each column. A key types one character
 when it's tapped and another when it's held. That makes 32 strokes, for the 26 letters, the space
@@ -52,10 +76,16 @@ In each generation, the better layouts are likelier to be parents. A child takes
 from one parent and the rest from the other, and then swaps two characters, keys, rows or columns.
 The best of the parents and children live on.
 
+With `--from`, a child's characters are sent back to their own strokes until it obeys the limits
+(src/origin.stet). Three children in four then come from a *scout*, a line of descent that keeps
+starting afresh from your layout, so that tight limits don't stall the breeding (src/scout.stet).
+
 ## Limits
+- Breeding doesn't try every layout, so it can miss the best that's allowed. In trials with
+  `--moves 6`, 27 runs in 60 reached the best known score in 250 generations, and 58 did in 2,000.
 - `…`, `ﬆ` and `´` have no key. So "wait…what" is scored as "wait what", and "don´t" as two words.
-- The population has no cap, and costs memory: about 140 bytes for each layout. One of billions runs
-  until memory is gone.
+- The population has no cap, and costs memory: about 140 bytes for each layout, or 200 with `--from`.
+  One of billions runs until memory is gone.
 - On an x86-64 processor without AVX2, the scores are exact, but the scorer maps and compares a byte
   at a time.
 
@@ -81,6 +111,8 @@ These were timed on four shared cores with AVX-512. With only AVX2, the second t
 | A million letters, with 160,032 layouts | 12 ms | 4.5 MB |
 | 80 million letters, with 8,032 layouts | 110 ms | 86 MB |
 
+With `--from`, every child is made, on one core, so 8,001 layouts take 16 ms and 640,001 take a second.
+
 ## What's proved, and what's tested
 The proofs are about calls that return, so they don't rule out a panic or an endless loop. The claims
 are beside the code, and their lemmas are in src/proofs/.
@@ -89,11 +121,12 @@ Proved:
 - **Layouts.** Each character has exactly one stroke, and each stroke types exactly one character.
 - **Scores.** For any layout and any writing, the vector score is exactly the plain stroke-by-stroke
   count. That covers counting the pairs, making the digest and scoring it, and no sum wraps.
-- **Breeding.** By that plain count, the first generation's best layout is no worse than alphabetical
-  order, and no generation's best is worse than the one before. The score that's kept with a layout
+- **Breeding.** By that plain count, no generation's best layout is worse than the one before, and
+  without `--from` the first is no worse than alphabetical order. The score that's kept with a layout
   is its own, and no two members have the same score.
-- **Screening.** A child is screened by the plain count for the layout that it would become. It
-  passes just when it would live on as the only newcomer, so one that beats the best always does.
+- **Screening.** Without `--from`, a child is screened by the plain count for the layout that it would
+  become. It passes just when it would live on as the only newcomer, so one that beats the best always
+  does.
 - **Reading.** The reader accepts bytes just when they're UTF-8, and types them by the rules in
   src/typing.stet. Capitals are typed as small letters, and invisible characters and combining accents
   are dropped. A run of white space and characters with no key is one space, or nothing at either end,
@@ -104,6 +137,11 @@ Proved:
 - **The winner.** No layout but the best is handed over to be drawn, or to have its clumsiest words
   found, and it was bred on the writing that was read. The scores that are handed to the progress
   table never rise, and the last is the winner's.
+- **Your layout.** In the winner, and in every layout that lives on, no pinned character has moved, no
+  more have moved than you allowed, and an unused one has moved only if a used one took its stroke.
+  The winner is your layout, or else scores strictly lower by the plain count.
+- **Saving.** What's saved is the layout that's handed over to be drawn, in exactly the form above.
+  The reader always accepts that, and gives back the very same layout.
 
 Where the proofs stop, and what's only tested:
 - **The charges.** The plain count takes them from src/comfort.stet and src/keyboard.stet, as the
@@ -113,13 +151,19 @@ Where the proofs stop, and what's only tested:
   accents by the block, and what's typed as `'` and `-` on all of Unicode.
 - **The input.** That the batches hold the input's bytes and are all joined in order, that a failed
   read stops the reading, counting the letters, the exit codes, and making up the sample.
+- **Pins and unused characters.** Which characters `--pin` names, and which the writing never uses.
+- **Layout files.** The looser spellings, the mistakes, and that `--save` does write a file, whole or
+  not at all. It's proved that a file is checked before it's replaced, but the check is only tested.
+- **Tight limits.** test/recount.py compares 18 limited runs with a search of every allowed layout, and
+  test/own_layout.py checks all that three more print.
 - **Whole generations.** That every child comes up for screening, that looking ahead skips only
   generations that change nothing, and which layouts live on behind the best. The tests compare these
   with making and sorting every child. The proof that the best never gets worse doesn't rest on them.
+  With `--from` there's no looking ahead, and screening is only tested by the results.
 - **Progress and seeds.** Breeding really improves the layouts, and a seed repeats a run.
   test/same_answers.py checks that eight seeded runs print what they did before the program was tuned.
-- **What's printed.** Ranking the shortlist and breaking its ties, the drawing, and the numbers beside
-  it. test/recount.py reads the drawing from the built program, and works them out again. It also
+- **What's printed.** Ranking the shortlist and breaking its ties, the drawing, the moves and the
+  numbers. test/recount.py reads the drawing from the built program, and works them out again. It also
   checks which characters make up a word, which the shortlist shares with its claim.
 - **Vector instructions.** test/vectors.py reads the built scorer's machine code, and checks that it
   maps, compares and totals in vectors with AVX2 and with AVX-512. It needs x86-64 Linux and objdump,

@@ -68,6 +68,14 @@ pub fn Population.from_origin(
   Population { writing, scout: Scout(origin), size, members, tried_count: 1, changed_at: 1 }
 }
 
+// Makes a new generation 0. It has to be given the writing, which is too large to copy.
+pub fn Population.afresh(take self, edit rng: Rng) -> Population {
+  match @origin() {
+    some(origin) => Population.from_origin(take @writing, @size, origin)
+    none => Population(take @writing, @size, edit rng)
+  }
+}
+
 pub fn Population.origin(self) -> Origin? { @scout?.origin }
 
 pub fn Population.best(self) -> Candidate {

@@ -158,3 +158,23 @@ test "from an origin, every member obeys the limits, and the best never gets wor
     }
   }
 }
+
+test "a fresh start keeps no member, and nothing of the scout's line" (
+  seed: u32,
+  size: FewLayouts,
+) {
+  var rng = random.new(seed)
+  writing = Writing(pangram)
+  origin = Origin { layout: variation.shuffled(edit rng), use_counts: writing.counts }
+  var shuffled = Population(writing, size, edit rng)
+  var own = Population.from_origin(writing, size, origin)
+  shuffled.advance_by(3, edit rng)
+  own.advance_by(3, edit rng)
+
+  var same_rng = copy rng
+  expect shuffled.afresh(edit rng).members == Population(writing, size, edit same_rng).members
+
+  fresh = own.afresh(edit rng)
+  expect fresh.members.map(member => member.layout) == [origin.layout]
+  expect own.scout != Scout(origin) and fresh.scout == Scout(origin)
+}

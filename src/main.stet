@@ -13,6 +13,7 @@ import ./layout_file
 import ./origin { MoveCount, Origin, Pins }
 import ./piece
 import ./progress
+import ./run { RestartInterval, Run }
 import ./sample
 import ./saving
 import ./score { score, true_score }
@@ -23,6 +24,7 @@ data Options {
   file: cli.FileOrDash?,  // your writing, or - for standard input; without it, a sample is made up
   generations: Size = 250,  // how many generations to breed
   population: PopulationSize = 32,  // how many layouts to try in each
+  restart: RestartInterval?,  // start the breeding afresh after every N generations
   seed: u64?,  // repeat the run that printed this seed
   save: cli.File?,  // write the winner to this layout file
   from: cli.File?,  // breed from the layout in this file
@@ -34,6 +36,7 @@ Options is cli.Cli {
   file as "FILE",
   generations as "-g --generations N",
   population as "-p --population N",
+  restart as "--restart N",
   seed as "-s --seed N",
   save as "--save FILE",
   from as "--from FILE",
@@ -148,33 +151,31 @@ fn print_source(writing: Writing, is_sample: Bool, seed: u64) {
   }
 }
 
-fn breed(edit population: Population, generations: Size, edit rng: Rng) {
+fn breed(edit run: Run, generations: Size, edit rng: Rng) {
   // Nothing is lost between one row of the table and the next.
   claim before progress.Columns.row(_, _, shown) {
     every progress.Columns.row(_, _, earlier) returned _ { shown <= earlier }
   }
 
-  claim last progress.Columns.row(_, _, shown) returned _ and shown == population.best().score
-  claim population.best().score <= (old population).best().score
-  claim identical(population.writing, old population.writing)
-  claim population.origin() == (old population).origin()
+  claim last progress.Columns.row(_, _, shown) returned _ and shown == run.best.score
+  claim run.best.score <= (old run).best.score
+  claim identical(run.population.writing, old run.population.writing)
+  claim run.population.origin() == (old run).population.origin()
 
-  columns = progress.Columns(generations, population.best().score)
+  columns = progress.Columns(generations, run.best.score)
   Console.print("\n{columns.heading()}")
-  var generation: Size = 0
   loop {
-    Console.print(columns.row(generation, population.best().score))
+    Console.print(columns.row(run.generation, run.best.score))
     _ = Stdout.flush()
-    if generation == generations { return }
-    step = min(generations.ceil_div(progress_lines), generations - generation)
-    population.advance_by(step, edit rng)
-    generation += step
+    if run.generation == generations { return }
+    step = min(generations.ceil_div(progress_lines), generations - run.generation)
+    run.advance_by(step, edit rng)
   }
 }
 
 // Returns the exit code.
-fn save_winner(path: Path, population: Population) -> u8 {
-  saving.save(path, population.best().layout) catch e { return report_unsaved(e) }
+fn save_winner(path: Path, run: Run) -> u8 {
+  saving.save(path, run.best.layout) catch e { return report_unsaved(e) }
   0
 }
 
@@ -185,15 +186,21 @@ fn report_unsaved(failure: saving.Failure) -> u8 {
   }
 }
 
-fn print_winner(population: Population) {
+fn print_winner(run: Run) {
   // The keyboard that's drawn is the winner, and the words are worked out for that same layout.
-  claim before drawing.draw(drawn) { drawn == population.best().layout }
+  claim before drawing.draw(drawn) { drawn == run.best.layout }
   claim before clumsy.clumsiest(judged, writing, _) {
-    judged == population.best().layout and identical(writing, population.writing)
+    judged == run.best.layout and identical(writing, run.population.writing)
   }
 
-  winner = population.best()
-  tried = counted(population.tried_count, "layout")
+  Console.print("")
+  if run.restart_interval is not none {
+    Console.print("Started afresh {counted(run.restart_count, "time")}.")
+  }
+
+  population = run.population
+  winner = run.best
+  tried = counted(run.tried_count(), "layout")
   best = winner.score.with_commas()
   (start, start_name) = match population.origin() {
     some(origin) => (origin.layout, "for your layout")
@@ -201,7 +208,7 @@ fn print_winner(population: Population) {
   }
 
   baseline = score(start, population.writing).with_commas()
-  Console.print("\nThe best of {tried} scores {best}, against {baseline} {start_name}.\n")
+  Console.print("The best of {tried} scores {best}, against {baseline} {start_name}.\n")
   Console.print(drawing.draw(winner.layout))
   if population.origin() is some(origin) {
     Console.print("\n{drawing.list_moves(origin, winner.layout)}")
@@ -230,11 +237,11 @@ spec fn is_improvement(
 fn main() -> u8 {
   // The winner was bred on the writing that was read, and is as good as any score that was shown.
   claim before print_winner(bred) {
-    last obtain_writing(_, _) returned obtained and identical(bred.writing, obtained)
+    last obtain_writing(_, _) returned obtained and identical(bred.population.writing, obtained)
   }
 
   claim before print_winner(bred) {
-    last progress.Columns.row(_, _, shown) returned _ and shown == bred.best().score
+    last progress.Columns.row(_, _, shown) returned _ and shown == bred.best.score
   }
 
   // It obeys the limits that were given, and it's the user's own layout unless it scores lower.
@@ -242,13 +249,13 @@ fn main() -> u8 {
     last read_options() returned (given, pinned)
       and last read_layout(_) returned own
       and if own is some(start) {
-        is_improvement(bred.best().layout, start, bred.writing, pinned, given.moves)
+        is_improvement(bred.best.layout, start, bred.population.writing, pinned, given.moves)
       }
   }
 
   // What's saved spells the winner, so it reads back as the keyboard that's drawn.
   claim before print_winner(bred) {
-    every io.save(_, saved, _) returned _ { layout_file.spells(saved, bred.best().layout) }
+    every io.save(_, saved, _) returned _ { layout_file.spells(saved, bred.best.layout) }
   }
 
   // A file is only written once it's been found fit to replace.
@@ -280,7 +287,7 @@ fn main() -> u8 {
   }
 
   print_source(writing, options.file is none, seed)
-  var population = if own_layout is some(layout) {
+  population = if own_layout is some(layout) {
     max_moves = options.moves else alphabet.size
     origin = Origin { layout, use_counts: writing.counts, pins, max_moves }
     Population.from_origin(writing, options.population, origin)
@@ -288,10 +295,11 @@ fn main() -> u8 {
     Population(writing, options.population, edit rng)
   }
 
-  breed(edit population, options.generations, edit rng)
+  var run = Run(population, options.restart)
+  breed(edit run, options.generations, edit rng)
 
   // It's saved first, since printing ends the run if nobody is reading any more.
-  exit_code = if options.save is some(file) { save_winner(file.path(), population) } else { 0 }
-  print_winner(population)
+  exit_code = if options.save is some(file) { save_winner(file.path(), run) } else { 0 }
+  print_winner(run)
   exit_code
 }

@@ -266,3 +266,106 @@ test "wrong limits are refused" with scenarios {
     expect read_file("new") is none
   })
 }
+
+// A progress table whose score never changes.
+fn level_table(generations: Size, step: Size, best: Int) -> Text {
+  var lines = "generation  best score\n"
+  for generation in 0..=generations by step {
+    lines.add("{generation.with_commas().pad_start(10)}{best.with_commas().pad_start(12)}\n")
+  }
+
+  lines
+}
+
+test "fresh starts are counted with their layouts, and the first best wins a tie" with scenarios {
+  with_tool(() => {
+    stdout = """
+      Read 1 letter. The seed is 1.
+
+      {level_table(10, 1, 0)}
+      Started afresh 3 times.
+      The best of 448 layouts scores 0, against 0 in alphabetical order.
+
+      {drawing.draw(Layout.alphabetical())}
+
+      No word is clumsy on it.
+
+      """
+    expect run_command("- -g 10 -p 32 -s 1 --restart 3", input: "I\n")
+      == CommandResult { exit_code: 0, stdout }
+  })
+}
+
+test "with my layout, a fresh start tries one, and none follows the last generation"
+    with scenarios {
+  with_tool(() => {
+    (options, generations, seed, times, tried) = each(
+      ("--moves 0 -p 32 --restart 3", 10, 2, "3 times", "324 layouts"),
+      ("--moves 1 -p 2 --restart 3", 6, 3, "1 time", "14 layouts"),
+      ("--restart 1", 0, 6, "0 times", "1 layout"),
+    )
+
+    just_scored = run_command("chat.txt --from mine.keys -g 0").stdout
+    stdout = """
+      Read 73 letters. The seed is {seed}.
+      Took 2 characters with no key for spaces.
+
+      {level_table(generations, 1, 590)}
+      Started afresh {times}.
+      The best of {tried} scores{just_scored.cut_text(" scores").1 else panic("no winner")}
+      """
+    expect run_command("chat.txt --from mine.keys -g {generations} -s {seed} {options}")
+      == CommandResult { exit_code: 0, stdout }
+  })
+}
+
+test "my layout wins its ties through many fresh starts" with scenarios {
+  with_tool(() => {
+    stdout = """
+      Read 2 letters. The seed is 4.
+
+      {level_table(1500, 150, 1)}
+      Started afresh 1,499 times.
+      The best of 4,500 layouts scores 1, against 1 for your layout.
+
+      {drawing.draw(layout_file.parse(mine))}
+
+      Moved 0 characters.
+
+      No word is clumsy on it.
+
+      """
+    expect run_command("- --from mine.keys --pin a -g 1500 -p 2 -s 4 --restart 1", input: "a a\n")
+      == CommandResult { exit_code: 0, stdout }
+  })
+}
+
+test "until its first fresh start, a run is the same as without --restart" with scenarios {
+  with_tool(() => {
+    command = "chat.txt -p 4 -s 5 {each("", "--from mine.keys")}"
+    plain = run_command("{command} -g 5").stdout
+    expect run_command("{command} -g 5 --restart {each(5, 6, Int.max_value())}").stdout
+      == plain.replace("The best of", "Started afresh 0 times.\nThe best of")
+    expect run_command("{command} -g 10 --restart 5").stdout
+      .starts_with(plain.cut_text("\nThe best of").0)
+  })
+}
+
+test "a winner from before the last fresh start is still drawn and saved" with scenarios {
+  with_tool(() => {
+    command = "chat.txt -p 8 -s 1 {each("", "--from mine.keys")}"
+    before = run_command("{command} -g 30 --save before").stdout
+    after = run_command("{command} -g 31 --restart 30 --save after").stdout
+    expect after.contains("\n\nStarted afresh 1 time.\nThe best of ")
+    expect after.cut_text(" scores").1 == before.cut_text(" scores").1
+    expect read_file("after") == read_file("before")
+  })
+}
+
+test "--restart is in the help, and has to be at least 1" with scenarios {
+  with_tool(() => {
+    expect run_command("--help").stdout.contains("--restart N")
+    result = run_command("chat.txt --restart {each("0", "-1", "1.5", "often", "''", "")}")
+    expect result.exit_code == 2 and result.stdout == "" and result.stderr.contains("--restart")
+  })
+}

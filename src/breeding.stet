@@ -70,9 +70,11 @@ pub fn Population.from_origin(
 
 // Makes a new generation 0. It has to be given the writing, which is too large to copy.
 pub fn Population.afresh(take self, edit rng: Rng) -> Population {
-  match @origin() {
-    some(origin) => Population.from_origin(take @writing, @size, origin)
-    none => Population(take @writing, @size, edit rng)
+  // Taking it apart frees the old members before the new ones are made.
+  Population { writing, scout, size, .. } = take self
+  match scout?.origin {
+    some(origin) => Population.from_origin(writing, size, origin)
+    none => Population(writing, size, edit rng)
   }
 }
 

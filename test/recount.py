@@ -133,14 +133,14 @@ def best_allowed(mine, text, free, moves):
     )
 
 
-def check_limited_run(text, free_count, moves, rng):
+def check_limited_run(text, free_count, moves, rng, *options):
     mine = dict(zip(rng.sample(CHARACTERS, 32), ALPHABETICAL.values()))
     free = rng.sample(CHARACTERS, free_count)
     pinned = "".join(c for c in CHARACTERS if c not in free).replace(" ", "_")
     with tempfile.TemporaryDirectory() as folder:
         file = Path(folder, "mine.keys")
         file.write_text(layout_file(mine))
-        limits = ["--pin", pinned, "--moves", str(moves)]
+        limits = ["--pin", pinned, "--moves", str(moves), *options]
         output = run("-", "--from", file, "--save", file, *limits, "-g", "2000", "-s", "1", text=text)
         print(output)
         strokes = drawn_strokes(output)
@@ -153,6 +153,19 @@ def check_limited_run(text, free_count, moves, rng):
     assert len(moved) <= moves and set(moved) <= set(free)
     assert all(c in text or mine[c] in map(strokes.get, text) for c in moved)
     check_words(output, strokes, text)
+
+
+def check_fresh_starts(text, interval):
+    """Each row has to be the last of a shorter run, which ends before any fresh start that follows."""
+    options = ["-s", "1", "--restart", str(interval)]
+    check_run(text, "-g", "1000", *options)
+    for generation, best in progress(run("-", "-g", "1000", *options, text=text)):
+        output = run("-", "-g", str(generation), *options, text=text)
+        assert check_scores(output) == (best, score(ALPHABETICAL, text))
+        assert score(drawn_strokes(output), text) == best
+        counts = re.search(r"\n\nStarted afresh (\S+) times?\.\nThe best of (\S+) layouts", output).groups()
+        starts = len(range(interval, generation, interval))
+        assert tuple(map(number, counts)) == (starts, 32 * (1 + generation + starts))
 
 
 def random_text(size, rng):
@@ -178,6 +191,15 @@ check_long_run("the quick brown fox jumps over the lazy dog.", 3_500_000)  # It 
 for free_count, moves in [(32, 2), (32, 3), (18, 4), (12, 5), (9, 6), (7, 7)]:
     for text in ["six big boxes", "the quick brown fox jumps over the lazy dog.", random_text(100, rng)]:
         check_limited_run(text, free_count, moves, rng)
+
+check_limited_run("six big boxes", 12, 5, rng, "--restart", "1999")  # The winner is from before it.
+check_limited_run("six big boxes", 32, 3, rng, "--restart", "30")
+for interval in [1, 7, 100, 333, 999]:
+    check_fresh_starts(random_text(1000, rng), interval)
+
+# With many beginnings, a run gets past the score at which this seed sticks.
+stuck, _ = check_scores(run("-s", "1", "-g", "20000"))
+assert check_scores(run("-s", "1", "-g", "20000", "--restart", "1000"))[0] < stuck
 
 # A run with no options makes up its sample, and breeds something far better than the alphabet.
 output = run("-s", "1")

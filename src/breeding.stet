@@ -20,7 +20,7 @@ pub type PopulationSize = Int where it >= 2
 pub type Population {
   pub readonly writing: Writing,
   scout: Scout?,  // There's one when breeding from the user's layout.
-  size: PopulationSize,
+  pub readonly size: PopulationSize,
   members: List<Candidate>,       // The most comfortable come first.
   pub readonly tried_count: Int,  // The layouts that have been scored so far.
   changed_at: Int,                // What `tried_count` was after the members last changed.
@@ -49,6 +49,7 @@ spec fn are_ranked(members: [Candidate]) -> Bool {
 pub fn Population.new(take writing: Writing, size: PopulationSize, edit rng: Rng) -> Population {
   claim identical(result.writing, old writing) and result.origin() is none
   claim result.best().score <= true_score(Layout.alphabetical(), result.writing)
+  claim result.size == size and result.tried_count == size
 
   var layouts: List<Layout> = [Layout.alphabetical()]
   for _ in 1..size { layouts.push(variation.shuffled(edit rng)) }
@@ -63,6 +64,7 @@ pub fn Population.from_origin(
   origin: Origin,
 ) -> Population {
   claim identical(result.writing, old writing) and result.origin() == origin
+  claim result.size == size and result.tried_count == 1
 
   members = judge([origin.layout], writing)
   Population { writing, scout: Scout(origin), size, members, tried_count: 1, changed_at: 1 }
@@ -70,12 +72,37 @@ pub fn Population.from_origin(
 
 // Makes a new generation 0. It has to be given the writing, which is too large to copy.
 pub fn Population.afresh(take self, edit rng: Rng) -> Population {
+  claim identical(result.writing, old @writing) and result.origin() == (old self).origin()
+  claim result.size == old @size and result.tried_count == result.first_size()
+
+  // With an origin, nothing but the user's layout is left to be a parent.
+  claim if result.scout is some(fresh) {
+    identical(fresh, Scout(fresh.origin))
+      and result.members.size == 1
+      and result.members[0].layout == fresh.origin.layout
+  }
+
   // Taking it apart frees the old members before the new ones are made.
   Population { writing, scout, size, .. } = take self
   match scout?.origin {
     some(origin) => Population.from_origin(writing, size, origin)
     none => Population(writing, size, edit rng)
   }
+}
+
+// Nothing that a population has bred makes any difference to its fresh start.
+pub fn fresh_start_forgets(take a: Population, take b: Population, rng: Rng) -> ProofOnly<Bool> {
+  proved require identical(a.writing, b.writing) and a.size == b.size and a.origin() == b.origin()
+  claim result
+
+  var a_rng = rng, b_rng = rng
+  (fresh_a, fresh_b) = (a.afresh(edit a_rng), b.afresh(edit b_rng))
+  proof_only(identical(fresh_a, fresh_b))
+}
+
+// How many layouts generation 0 tries.
+pub spec fn Population.first_size(self) -> Int {
+  if @origin() is none { @size } else { 1 }
 }
 
 pub fn Population.origin(self) -> Origin? { @scout?.origin }
@@ -91,6 +118,7 @@ pub fn Population.advance(edit self, edit rng: Rng) {
   // The best layout never gets worse, on the same writing.
   claim true_score(@best().layout, @writing) <= true_score((old self).best().layout, old @writing)
   claim identical(@writing, old @writing) and @origin() == (old self).origin()
+  claim @size == old @size and @tried_count == old @tried_count + @size
 
   newcomers = if @scout is some(before) {
     var scout = before
@@ -137,9 +165,12 @@ pub fn Population.advance_by(edit self, generations: Size, edit rng: Rng) {
   // The best layout never gets worse, on the same writing.
   claim true_score(@best().layout, @writing) <= true_score((old self).best().layout, old @writing)
   claim identical(@writing, old @writing) and @origin() == (old self).origin()
+  claim @size == old @size and @tried_count == old @tried_count + generations * @size
 
   var left = generations
   while left > 0 {
+    invariant @tried_count == old @tried_count + (generations - left) * @size
+
     settled = @tried_count - @changed_at
     if settled >= min_settled and @scout is none {
       // The square root balances the cost of each look against the work that a change wastes.

@@ -161,6 +161,8 @@ fn breed(edit run: Run, generations: Size, edit rng: Rng) {
   claim run.best.score <= (old run).best.score
   claim identical(run.population.writing, old run.population.writing)
   claim run.population.origin() == (old run).population.origin()
+  claim run.generation == generations and run.restart_interval == old run.restart_interval
+  claim run.population.size == old run.population.size
 
   columns = progress.Columns(generations, run.best.score)
   Console.print("\n{columns.heading()}")
@@ -251,6 +253,14 @@ fn main() -> u8 {
       and if own is some(start) {
         is_improvement(bred.best.layout, start, bred.population.writing, pinned, given.moves)
       }
+  }
+
+  // It had the generations and fresh starts that were asked for, which settle both its counts.
+  claim before print_winner(bred) {
+    last read_options() returned (given, _)
+      and bred.generation == given.generations
+      and bred.restart_interval == given.restart
+      and bred.population.size == given.population
   }
 
   // What's saved spells the winner, so it reads back as the keyboard that's drawn.

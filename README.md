@@ -54,6 +54,23 @@ capitals, `␣`, extra spaces and tabs, blank lines, CRLF or no last newline.
 - **`--pin CHARS`** keeps those characters on their strokes. They're spelled as in a file.
 - **`--moves N`** lets at most N characters move. It works with `--pin`, and both need `--from`.
 
+## Starting afresh
+A run soon settles, so one long run does better with many beginnings.
+
+    tmp/main --seed 1 -g 100000                   # sticks at 526,655
+    tmp/main --seed 1 -g 100000 --restart 1000    # reaches 507,881
+
+**`--restart N`**, from 1 up, starts afresh after generations N, 2N, 3N and so on, but never after the
+last. The population is replaced by one that's made as generation 0 is: the alphabetical layout and
+newly shuffled ones, or with `--from`, your layout alone. `--pin` and `--moves` still go by your file.
+
+- The best layout so far is remembered, but never bred from again. The progress table shows its
+  score, and it wins unless a later one scores strictly lower.
+- A fresh start isn't a generation, so `-g` is still the total. The row for generation N is from
+  before the fresh start that follows it.
+- The run says how many times it started afresh, and counts each fresh start's layouts. So
+  `-g 10 -p 32 --restart 3` starts afresh 3 times and tries 448 layouts, or 324 with `--from`.
+
 ## The keyboard and the score
 One hand works four rows of four keys, with a finger for each column. A key types one character
 when it's tapped and another when it's held. That makes 32 strokes, for the 26 letters, the space
@@ -121,9 +138,14 @@ Proved:
 - **Layouts.** Each character has exactly one stroke, and each stroke types exactly one character.
 - **Scores.** For any layout and any writing, the vector score is exactly the plain stroke-by-stroke
   count. That covers counting the pairs, making the digest and scoring it, and no sum wraps.
-- **Breeding.** By that plain count, no generation's best layout is worse than the one before, and
-  without `--from` the first is no worse than alphabetical order. The score that's kept with a layout
-  is its own, and no two members have the same score.
+- **Breeding.** By that plain count, the best layout never gets worse from one generation to the next,
+  even across a fresh start, and without `--from` the first is no worse than alphabetical order. The
+  score that's kept with a layout is its own, and no two members have the same score.
+- **Fresh starts.** There's one after every N generations but the last, and no others. Nothing that
+  was bred before makes any difference to the new population, which with `--from` is your layout
+  alone. The winner is as good as the best of every population that was replaced.
+- **Counts.** The count of fresh starts is exact. The count of layouts is `-p` for each generation
+  after 0, plus `-p` for generation 0 and for each fresh start, or 1 for those with `--from`.
 - **Screening.** Without `--from`, a child is screened by the plain count for the layout that it would
   become. It passes just when it would live on as the only newcomer, so one that beats the best always
   does.
@@ -160,6 +182,9 @@ Where the proofs stop, and what's only tested:
   generations that change nothing, and which layouts live on behind the best. The tests compare these
   with making and sorting every child. The proof that the best never gets worse doesn't rest on them.
   With `--from` there's no looking ahead, and screening is only tested by the results.
+- **Runs with `--restart`.** That a fresh start has the very layouts that generation 0 would with the
+  same random numbers, and that nothing changes before the first. The tests compare whole runs with
+  plain ones that make each start from nothing, and test/recount.py checks the rows and the counts.
 - **Progress and seeds.** Breeding really improves the layouts, and a seed repeats a run.
   test/same_answers.py checks that eight seeded runs print what they did before the program was tuned.
 - **What's printed.** Ranking the shortlist and breaking its ties, the drawing, the moves and the

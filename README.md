@@ -136,60 +136,63 @@ are beside the code, and their lemmas are in src/proofs/.
 
 Proved:
 - **Layouts.** Each character has exactly one stroke, and each stroke types exactly one character.
-- **Scores.** For any layout and any writing, the vector score is exactly the plain stroke-by-stroke
-  count. That covers counting the pairs, making the digest and scoring it, and no sum wraps.
-- **Breeding.** By that plain count, the best layout never gets worse from one generation to the next,
-  even across a fresh start, and without `--from` the first is no worse than alphabetical order. The
-  score that's kept with a layout is its own, and no two members have the same score.
-- **Fresh starts.** There's one after every N generations but the last, and no others. Nothing that
-  was bred before makes any difference to the new population, which with `--from` is your layout
-  alone. The winner is as good as the best of every population that was replaced.
+- **Scores.** For any layout and any writing, the score is exactly what you'd get by counting stroke
+  by stroke, however long the writing is.
+- **Breeding.** The best layout so far never gets worse from one generation to the next, even across a
+  fresh start. Without `--from`, it's never worse than alphabetical order. Each layout in the
+  population is kept with its own score, and no two have the same score.
+- **Fresh starts.** There's one after generations N, 2N, 3N and so on, except after the run's last
+  generation, and there are no others. A fresh population owes nothing to the earlier layouts, and
+  with `--from` it's your layout alone. The winner is as good as the best of every population that
+  was replaced.
 - **Counts.** The count of fresh starts is exact. The count of layouts is `-p` for each generation
   after 0, plus `-p` for generation 0 and for each fresh start, or 1 for those with `--from`.
-- **Screening.** Without `--from`, a child is screened by the plain count for the layout that it would
-  become. It passes just when it would live on as the only newcomer, so one that beats the best always
-  does.
-- **Reading.** The reader accepts bytes just when they're UTF-8, and types them by the rules in
-  src/typing.stet. Capitals are typed as small letters, and invisible characters and combining accents
-  are dropped. A run of white space and characters with no key is one space, or nothing at either end,
-  and the count of those with no key is exact. Cutting the writing into pieces after white space
-  changes none of that. Each batch of the input ends after white space or where the input does.
-- **The shortlist.** It has only words of the writing. It has each with all its uses, unless the word
-  has no penalty or ten others on the list have more penalty per stroke.
-- **The winner.** No layout but the best is handed over to be drawn, or to have its clumsiest words
-  found, and it was bred on the writing that was read. The scores that are handed to the progress
-  table never rise, and the last is the winner's.
-- **Your layout.** In the winner, and in every layout that lives on, no pinned character has moved, no
-  more have moved than you allowed, and an unused one has moved only if a used one took its stroke.
-  The winner is your layout, or else scores strictly lower by the plain count.
-- **Saving.** What's saved is the layout that's handed over to be drawn, in exactly the form above.
-  The reader always accepts that, and gives back the very same layout.
+- **Screening children.** Without `--from`, a child is scored before it's made into a layout, and that
+  score is exact. It passes just when it would earn a place in the population as it stands, so one
+  that beats the population's best always passes.
+- **Reading.** Writing is accepted just when it's UTF-8. Capitals are typed as small letters, and
+  invisible characters and combining accents are dropped. A run of white space and characters with no
+  key is one space, or nothing at either end. Those with no key are counted exactly, once any ligature
+  is split. Long writing is read in pieces that end after white space, which changes none of that.
+- **Clumsy words.** They're picked from a shortlist, which has only words of your writing. A word is on
+  it with all its uses, unless it has no penalty or ten others on it have more penalty per stroke.
+- **The winner.** The best layout of the run is the one that's handed over to be drawn and to have its
+  clumsiest words found, and it was bred on the writing that was read. The scores that are handed to
+  the progress table never rise, and the last is the winner's.
+- **Your layout.** In the winner, and in every layout that lives on, no pinned character has moved, and
+  no more have moved than you allowed. One that the writing never uses has moved only if a used one
+  took its stroke. The winner is your layout, or else scores strictly lower.
+- **Saving.** What's saved is the winner, in exactly the form above. That text is always accepted as a
+  layout, and reads back as the very same one.
 
 Where the proofs stop, and what's only tested:
-- **The charges.** The plain count takes them from src/comfort.stet and src/keyboard.stet, as the
-  scorer does. Tests compare them with two separate counts that are written from the tables above.
-- **Characters beyond ASCII.** The proof takes Stet's word for how a run of them is folded, and for
-  which are invisible or accents. Accented letters and ligatures are tested by example, combining
-  accents by the block, and what's typed as `'` and `-` on all of Unicode.
-- **The input.** That the batches hold the input's bytes and are all joined in order, that a failed
-  read stops the reading, counting the letters, the exit codes, and making up the sample.
-- **Pins and unused characters.** Which characters `--pin` names, and which the writing never uses.
+- **What you ask for.** The proofs start from the options and your layout once they've been read. That
+  the right files are opened, which characters `--pin` names, and the exit codes are only tested.
+- **What's printed.** The drawing, the list of moves, every printed number, and picking and ordering
+  the ten words from the shortlist. test/recount.py reads the drawing from the built program, and
+  works them out again. It also checks which characters make up a word, which the proof takes as given.
+- **The charges.** The proof takes them from src/comfort.stet and src/keyboard.stet, as the scorer
+  does. Tests compare them with two separate counts that are written from the tables above.
+- **Characters beyond ASCII.** The proof takes Stet's word for which plain characters they stand for,
+  and for which are invisible or accents. Accented letters and ligatures are tested by example,
+  combining accents by the block, and what's typed as `'` and `-` on all of Unicode.
+- **The input.** That all of your writing is read, once and in order, and that a failed read stops the
+  run. Also counting the letters, finding which characters are never used, and making up the sample.
 - **Layout files.** The looser spellings, the mistakes, and that `--save` does write a file, whole or
   not at all. It's proved that a file is checked before it's replaced, but the check is only tested.
-- **Tight limits.** test/recount.py compares 18 limited runs with a search of every allowed layout, and
-  test/own_layout.py checks all that three more print.
-- **Whole generations.** That every child comes up for screening, that looking ahead skips only
-  generations that change nothing, and which layouts live on behind the best. The tests compare these
-  with making and sorting every child. The proof that the best never gets worse doesn't rest on them.
-  With `--from` there's no looking ahead, and screening is only tested by the results.
+- **Whole generations.** That as many layouts are tried as the count says, that a child who passes
+  screening joins the population, even as its new best, and which layouts drop out. Also that scoring
+  many generations at once skips only those that change nothing. The tests compare these with making
+  and sorting every child. With `--from`, screening is only tested by the results. The proof that the
+  best never gets worse rests on none of this.
 - **Runs with `--restart`.** That a fresh start has the very layouts that generation 0 would with the
   same random numbers, and that nothing changes before the first. The tests compare whole runs with
   plain ones that make each start from nothing, and test/recount.py checks the rows and the counts.
-- **Progress and seeds.** Breeding really improves the layouts, and a seed repeats a run.
-  test/same_answers.py checks that eight seeded runs print what they did before the program was tuned.
-- **What's printed.** Ranking the shortlist and breaking its ties, the drawing, the moves and the
-  numbers. test/recount.py reads the drawing from the built program, and works them out again. It also
-  checks which characters make up a word, which the shortlist shares with its claim.
+- **Finding better layouts.** No proof says that breeding improves on anything. test/recount.py checks
+  that it does, and compares 20 runs under `--pin` and `--moves` with a search of every allowed layout.
+  test/own_layout.py checks all that three more print.
+- **Seeds.** That a seed repeats a run. test/same_answers.py also checks that eight seeded runs print
+  what they did before the program was tuned.
 - **Vector instructions.** test/vectors.py reads the built scorer's machine code, and checks that it
   maps, compares and totals in vectors with AVX2 and with AVX-512. It needs x86-64 Linux and objdump,
   and is skipped elsewhere. The other scripts only run the code for this machine's processor. Run them

@@ -369,3 +369,12 @@ test "--restart is in the help, and has to be at least 1" with scenarios {
     expect result.exit_code == 2 and result.stdout == "" and result.stderr.contains("--restart")
   })
 }
+
+test "--pin doesn't swallow the name of my writing" with scenarios {
+  with_tool(() => {
+    result = run_command("--from mine.keys --pin chat.txt --save mine.keys -s 1")
+    expect read_file("mine.keys") == mine
+    expect result.exit_code == 2 and result.stdout == ""
+    expect result.stderr.contains("--pin") and result.stderr.contains("chat.txt")
+  })
+}

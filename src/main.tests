@@ -378,3 +378,41 @@ test "--pin doesn't swallow the name of my writing" with scenarios {
     expect result.stderr.contains("--pin") and result.stderr.contains("chat.txt")
   })
 }
+
+// What a --pin value may be, and whether it's the name of a file.
+const pin_values: List<(Text, Bool)> = [
+  ("eta_", false),
+  ("", false),
+  (".", false),
+  ("keys", false),
+  ("e".repeat(300), false),
+  ("in", true),
+  ("-e,t", true),
+  ("chat 2.txt", true),
+  ("keys/empty", true),
+]
+
+test "the sample is never bred on when a --pin names a file" with scenarios {
+  with_tool(() => {
+    for name in ["-e,t", "chat 2.txt"] { write_file(name, chat) }
+    write_file("keys/empty", "")
+    (value, is_file) = each(pin_values)
+    pins: Text = each("--pin '{value}'", "--pin='{value}' --pin a", "--pin a --pin '{value}'")
+    result = run_command("--from mine.keys {pins} -g 0 --save new")
+    if is_file {
+      expect result.exit_code == 2 and result.stdout == "" and read_file("new") is none
+      expect result.stderr.contains("--pin") and result.stderr.contains(value)
+      expect run_command(pins) == result
+    } else {
+      expect result.exit_code == 0 and result.stdout.starts_with("Made up ")
+    }
+  })
+}
+
+test "when writing is named, a --pin is only ever its characters" with scenarios {
+  with_tool(() => {
+    command = "{each("chat.txt", "-")} --from mine.keys -g 5 -s 2"
+    result = run_command("{command} --pin chat.txt", input: chat)
+    expect result.exit_code == 0 and result == run_command("{command} --pin .achtx", input: chat)
+  })
+}

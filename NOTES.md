@@ -53,5 +53,7 @@ None.
   has become one of those, or anything else that isn't a layout.
 - `--pin` takes the next argument even if it starts with `-`. It may be empty, or given several
   times. The space has to be spelled `_` or `␣`, so a plain one gives exit code 2.
+- For `--pin`, a pipe, a device or a link to a file counts as an existing file, and a name that can't
+  be looked up doesn't. That's reported before any other fault in the pins, and before a missing `--from`.
 - If a run has several faults, the first of these is reported: the options, the `--from` file, the
   `--save` file, the writing.

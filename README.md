@@ -51,7 +51,10 @@ capitals, `␣`, extra spaces and tabs, blank lines, CRLF or no last newline.
   character that the writing never uses only moves to make way for one that it does. Each move is
   listed below the drawing, as in "b from bottom little tap to top ring tap". A file that isn't a
   layout gives its first mistake and exit code 1, and one that can't be read gives 2.
-- **`--pin CHARS`** keeps those characters on their strokes. They're spelled as in a file.
+- **`--pin CHARS`** keeps those characters on their strokes. They're spelled as in a file. If no
+  writing is named, a value that's the name of an existing file is refused with exit code 2, since
+  that's what `--pin $PINS chat.txt` comes to when `$PINS` is empty. A folder doesn't count, so
+  `--pin .` works. Other slips, such as a swallowed `-` or a mistyped name, can't be told from real pins.
 - **`--moves N`** lets at most N characters move. It works with `--pin`, and both need `--from`.
 
 ## Starting afresh

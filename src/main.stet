@@ -119,6 +119,12 @@ fn obtain_writing(file: cli.FileOrDash?, edit rng: Rng) -> Writing {
 
 fn read_options() -> (Options, Pins) {
   options = cli.read<Options>("keybreed")
+
+  // `--pin $PINS chat.txt` comes to this when the variable is empty.
+  if options.file is none and options.pin.first_where(pin => names_a_file(pin)) is some(name) {
+    fail cli.invalid("keybreed", "--pin: {name.text()} is a file, and no writing is named")
+  }
+
   if options.from is none {
     if not options.pin.is_empty() { fail cli.invalid("keybreed", "--pin needs --from") }
     if options.moves is not none { fail cli.invalid("keybreed", "--moves needs --from") }
@@ -129,6 +135,12 @@ fn read_options() -> (Options, Pins) {
   }
 
   (options, pins)
+}
+
+// A folder doesn't count, and nor does a name that can't be looked up, such as one that's too long.
+fn names_a_file(pin: cli.AnyText) -> Bool {
+  stat = io.stat(system.any_path(pin.text())) catch _ { return false }
+  stat is some(found) and found.kind is not :folder
 }
 
 fn parse_pins(characters: [Char]) -> Pins {

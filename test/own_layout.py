@@ -140,6 +140,41 @@ six                 1       11         3.7  ix: the little finger moves 1 row
 big                 1        6         2.0  bi: a jump of 2 rows
 """
 
+SAMPLE = """\
+Made up 100,015 letters. The seed is 1.
+
+generation  best score
+         0     534,953
+
+The best of 1 layout scores 534,953, against 534,953 for your layout.
+
+           index   middle  ring    little
+         ┌───────┬───────┬───────┬───────┐
+     top │  U q  │  L p  │  D j  │  . '  │
+         ├───────┼───────┼───────┼───────┤
+    home │  A s  │  ␣ n  │  T w  │  O m  │
+         ├───────┼───────┼───────┼───────┤
+   lower │  E f  │  H c  │  R y  │  I ,  │
+         ├───────┼───────┼───────┼───────┤
+  bottom │  G ?  │  V -  │  K z  │  B x  │
+         └───────┴───────┴───────┴───────┘
+Tap a key for its left character, and hold it for its right one. ␣ is the space.
+
+Moved 0 characters.
+
+clumsiest words  uses  penalty  per stroke  worst pair
+box                22       24         8.0  bo: the little finger moves 2 rows
+i'm                29       21         7.0  i': the little finger moves 2 rows
+again              57       27         5.4  ag: the index finger moves 2 rows
+garden             34       32         5.3  ga: the index finger moves 2 rows
+equal              21       25         5.0  eq: the index finger moves 2 rows
+family             27       28         4.7  fa: the index finger moves 1 row
+job                17       14         4.7  ob: the little finger moves 2 rows
+began              45       23         4.6  ga: the index finger moves 2 rows
+heard              30       23         4.6  rd: the ring finger moves 2 rows
+us                 58        9         4.5  us: the index finger moves 1 row
+"""
+
 
 def check(options, expected, text="", exit_code=0):
     done = subprocess.run([PROGRAM, *options.split()], input=text.encode(), stdout=subprocess.PIPE, timeout=100)
@@ -150,6 +185,14 @@ with tempfile.TemporaryDirectory() as folder:
     os.chdir(folder)
     Path("chat.txt").write_text(CHAT)
     Path("mine.keys").write_text(MINE)
+
+    # Only the built program is held to the limits in package.stet.
+    check("--from mine.keys --pin . -g 0 -s 1", SAMPLE)
+    os.symlink("chat.txt", "link")
+    for pins in ["--pin chat.txt", "--pin=chat.txt --pin .", "--pin . --pin link"]:
+        check(f"--from mine.keys {pins} --save mine.keys -s 1", "", exit_code=2)
+    assert Path("mine.keys").read_text() == MINE
+
     check("chat.txt --from mine.keys --pin AcdEfgijkmopqrtuvwxyz_.,'?-e --moves 3 -g 20000 -s 3", PINNED)
     check("chat.txt --from mine.keys --moves 2 --save mine.keys -g 20000 -s 1", TWO_MOVES)
     check("- --from mine.keys --moves 1 -g 3 -s 2", ONE_MOVE, text="Six big boxes\n")

@@ -1,5 +1,7 @@
 // These tests run the real main on a simulated machine.
-import server/scenarios { CommandResult, read_file, run_command, write_file }
+import server/scenarios {
+  CommandResult, HostProcess, read_file, run_command, start_command, write_file,
+}
 
 const pangram = "The quick brown fox jumps over the lazy dog.\n"
 const chat = """
@@ -414,5 +416,34 @@ test "when writing is named, a --pin is only ever its characters" with scenarios
     command = "{each("chat.txt", "-")} --from mine.keys -g 5 -s 2"
     result = run_command("{command} --pin chat.txt", input: chat)
     expect result.exit_code == 0 and result == run_command("{command} --pin .achtx", input: chat)
+  })
+}
+
+const edited = "qu lp dj .'\nas _n tw om\nef hc ry i,\ng? v- kz bx\n"
+
+// Starts a run, and lets it get as far as waiting for its writing.
+fn start_waiting(options: Str) -> HostProcess {
+  waiting = start_command("- {options}")
+  scenarios.wait(1s)
+  waiting
+}
+
+fn finish(waiting: HostProcess) -> CommandResult {
+  waiting.type_text(chat)
+  waiting.close_input()
+  exit_code = waiting.wait_for_exit(1m) else panic("it's still running")
+  CommandResult { exit_code, stdout: waiting.stdout(), stderr: waiting.stderr() }
+}
+
+test "an edit that I make while it waits for the writing is kept" with scenarios {
+  with_tool(() => {
+    options = "--from mine.keys -g 0 -s 1"
+    stdout = run_command("chat.txt {options}").stdout
+    waiting = start_waiting("{options} --save mine.keys")
+    write_file("mine.keys", edited)
+    result = finish(waiting)
+    expect read_file("mine.keys") == edited
+    expect result.exit_code == 2 and result.stdout == stdout
+    expect result.stderr.contains("can't save") and result.stderr.contains("changed")
   })
 }

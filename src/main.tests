@@ -1,4 +1,5 @@
 // These tests run the real main on a simulated machine.
+import sim
 import server/scenarios {
   CommandResult, HostProcess, read_file, run_command, start_command, write_file,
 }
@@ -445,5 +446,63 @@ test "an edit that I make while it waits for the writing is kept" with scenarios
     expect read_file("mine.keys") == edited
     expect result.exit_code == 2 and result.stdout == stdout
     expect result.stderr.contains("can't save") and result.stderr.contains("changed")
+  })
+}
+
+// None removes the file.
+fn set_file(name: Str, contents: Text?) {
+  if contents is some(text) { write_file(name, text) } else { scenarios.remove_file(name) }
+}
+
+test "a file is replaced only if it's gone, or holds the bytes that it began with" with scenarios {
+  with_tool(() => {
+    options = "-g 1 -p 2 -s 1 {each("", "--from mine.keys")}"
+    undisturbed = run_command("chat.txt {options} --save winner")
+    original: Text? = each(none, "", mine)
+    later: Text? = each(none, "", mine, edited, mine.upper_ascii(), pangram, read_file("winner"))
+    set_file("best", original)
+    waiting = start_waiting("{options} --save best")
+    set_file("best", later)
+    result = finish(waiting)
+    if later is none or later == original {
+      expect result == undisturbed and read_file("best") == read_file("winner")
+    } else {
+      expect read_file("best") == later
+      problem = if later == pangram { "isn't a layout" } else { "changed during the run" }
+      stderr = "keybreed: can't save: best {problem}\n"
+      expect result == CommandResult { ..undisturbed, exit_code: 2, stderr }
+    }
+  })
+}
+
+test "an edit is kept, whichever step before the save it comes at" with scenarios {
+  with_tool(() => {
+    // With no generations, a run that starts from the edit saves it again.
+    running = start_command("chat.txt --from mine.keys --save mine.keys -g 0")
+    operation = each(1..=30)
+    (_, printed) = sim.pause_at_file_operation(
+      operation,
+      1m,
+      () => running.wait_for_exit(2m),
+      _ => {
+        write_file("mine.keys", edited)
+        running.stdout()
+      },
+    )
+
+    // The save comes straight after the progress table. The ends show that no step was left out.
+    is_saving = (printed else running.stdout()).contains("best score")
+    if operation is 1 | 30 { expect is_saving == (operation == 30) }
+    expect is_saving or read_file("mine.keys") == edited
+  })
+}
+
+test "of several runs on one file, only the first to finish saves" with scenarios {
+  with_tool(() => {
+    name = each("mine.keys", "new")
+    runs = [1, 2, 3].map(seed => start_waiting("-g 0 -s {seed} --save {name}"))
+    results = [1, 0, 2].map(at => finish(runs[at]))
+    expect results.map(result => result.exit_code) == [0, 2, 2]
+    expect results[0].stdout.contains(drawing.draw(layout_file.parse(read_file(name) else "")))
   })
 }

@@ -17,6 +17,7 @@ None.
 9. A saved layout reads back as the very keyboard that was drawn.
 10. No layout that was bred before a fresh start is a parent after it.
 11. The counts of layouts and of fresh starts are exact.
+12. A run never saves over a change that I made before it began to save.
 
 ## Other rules
 - Case and accents are ignored, so É is typed as e, and ß as ss. A common ligature, such as æ or ﬁ, is
@@ -51,6 +52,8 @@ None.
 - `--save` makes a file that's missing. It refuses a folder, a device, a pipe, a file of only white
   space and a file that it can't read. It looks again after breeding, and the save fails if the file
   has become one of those, or anything else that isn't a layout.
+- Only the `--save` file's bytes say whether it has changed. So an edit that's undone doesn't count,
+  and respelling the same layout does.
 - `--pin` takes the next argument even if it starts with `-`. It may be empty, or given several
   times. The space has to be spelled `_` or `␣`, so a plain one gives exit code 2.
 - For `--pin`, a pipe, a device or a link to a file counts as an existing file, and a name that can't

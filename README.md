@@ -47,6 +47,9 @@ capitals, `␣`, extra spaces and tabs, blank lines, CRLF or no last newline.
 
 - **`--save FILE`** replaces only an empty file or a layout, and refuses any other before breeding.
   If saving fails, the winner is still shown and the old file is kept. Both give exit code 2.
+  - If the file holds other bytes than when the run began, or has appeared since, it's left alone, and
+    the run says "can't save" and that it changed. One that was deleted is made again. A change in the
+    very instant of saving, even by another run, isn't caught.
 - **`--from FILE`** starts from your layout alone, which wins unless another scores strictly lower. A
   character that the writing never uses only moves to make way for one that it does. Each move is
   listed below the drawing, as in "b from bottom little tap to top ring tap". A file that isn't a

@@ -16,6 +16,7 @@ import ./progress
 import ./run { RestartInterval, Run }
 import ./sample
 import ./saving
+import ./saving { Destination }
 import ./score { score, true_score }
 import ./writing { Draft, Writing }
 
@@ -188,14 +189,15 @@ fn breed(edit run: Run, generations: Size, edit rng: Rng) {
 }
 
 // Returns the exit code.
-fn save_winner(path: Path, run: Run) -> u8 {
-  saving.save(path, run.best.layout) catch e { return report_unsaved(e) }
+fn save_winner(destination: Destination, run: Run) -> u8 {
+  destination.save(run.best.layout) catch e { return report_unsaved(e) }
   0
 }
 
 fn report_unsaved(failure: saving.Failure) -> u8 {
   match failure {
     :not_a_layout(name) => io.report(2, "keybreed: can't save: {name} isn't a layout")
+    :changed(name) => io.report(2, "keybreed: can't save: {name} changed during the run")
     :file_error(error) => io.report(2, "keybreed: can't save: {error}")
   }
 }
@@ -280,11 +282,33 @@ fn main() -> u8 {
     every io.save(_, saved, _) returned _ { layout_file.spells(saved, bred.best.layout) }
   }
 
-  // A file is only written once it's been found fit to replace.
-  claim before io.save(path, _, _) { last saving.check_replaceable(path) returned _ }
+  // A file is only written once it's been found fit to replace, and to be missing or to hold what
+  // it did every time that the run looked.
+  claim before io.save(path, _, _) {
+    last saving.read_replaceable(path) returned current
+      and every saving.read_replaceable(_) returned earlier {
+        current is none or current == earlier
+      }
+  }
+
+  // The first look comes before any other file is read.
+  claim before read_layout(_) {
+    last read_options() returned (given, _)
+      and (given.save is none or saving.read_replaceable called)
+  }
+
   claim never uses files except [files.read, io.save]
 
   (options, pins) = read_options() catch e { return cli.report(e) }
+
+  // This is read before --from, which may be the same file, or an edit between the two would be
+  // lost. Its fault is reported after --from's.
+  var save_failure: saving.Failure? = none
+  destination = options.save.map(file => Destination(file.path())) catch e {
+    save_failure = e
+    none
+  }
+
   own_layout = read_layout(options.from?.path()) catch e {
     return match e {
       layout_file.Mistake(mistake) => io.report(
@@ -295,9 +319,7 @@ fn main() -> u8 {
     }
   }
 
-  if options.save is some(file) {
-    saving.check_replaceable(file.path()) catch e { return report_unsaved(e) }
-  }
+  if save_failure is some(failure) { return report_unsaved(failure) }
 
   seed = options.seed else u64(Random.below(1_000_000))
   var rng = random.new(seed)
@@ -321,7 +343,7 @@ fn main() -> u8 {
   breed(edit run, options.generations, edit rng)
 
   // It's saved first, since printing ends the run if nobody is reading any more.
-  exit_code = if options.save is some(file) { save_winner(file.path(), run) } else { 0 }
+  exit_code = if destination is some(file) { save_winner(file, run) } else { 0 }
   print_winner(run)
   exit_code
 }

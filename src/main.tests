@@ -131,10 +131,11 @@ test "saving writes the keyboard that's drawn, and changes nothing that's printe
 test "a file that isn't a layout is never replaced" with scenarios {
   with_tool(() => {
     contents: Text = each(pangram, "\n", mine[..36], "{mine}My favorite!\n")
+    destination = Destination("other")
     write_file("other", contents)
     expect run_command("in --save other")
       == CommandResult { exit_code: 2, stderr: "keybreed: can't save: other isn't a layout\n" }
-    expect saving.save("other", Layout.alphabetical()) fails :not_a_layout(_)
+    expect destination.save(Layout.alphabetical()) fails :not_a_layout(_)
     expect read_file("other") == contents
   })
 }
@@ -220,7 +221,8 @@ test "a run with no layout to start from prints and writes nothing" with scenari
       ("x", 2, `"x": no such file or folder`),
     )
 
-    expect run_command("in --from {name} --save new")
+    // A fault in the --save file comes second.
+    expect run_command("in --from {name} --save {each("new", "twice")}")
       == CommandResult { exit_code, stderr: "keybreed: {message}\n" }
     expect read_file("new") is none
   })

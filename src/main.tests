@@ -508,3 +508,14 @@ test "of several runs on one file, only the first to finish saves" with scenario
     expect results[0].stdout.contains(drawing.draw(layout_file.parse(read_file(name) else "")))
   })
 }
+
+test "a disk that fails at the end of a save isn't said to have kept my layout" with scenarios {
+  with_tool(() => {
+    stdout = run_command("in -g 2 -s 2 --save winner").stdout
+    scenarios.set_disk_fault(:error_after(1))
+    result = run_command("in -g 2 -s 2 --save mine.keys")
+    expect read_file("mine.keys") == read_file("winner")
+    expect result.stderr == "keybreed: mine.keys was saved, but the disk reported an error\n"
+    expect result.exit_code == 2 and result.stdout == stdout
+  })
+}

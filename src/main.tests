@@ -519,3 +519,37 @@ test "a disk that fails at the end of a save isn't said to have kept my layout" 
     expect result.exit_code == 2 and result.stdout == stdout
   })
 }
+
+// Which file has the name, and what it holds.
+fn identify(name: Path) -> (io.Stat?, Text?) { (io.stat(name), read_file(name.display())) }
+
+test "whichever calls of a save fail, what's said of the file is true" with scenarios {
+  with_tool(() => {
+    options = "-g 1 -p 2 -s 2"
+    undisturbed = run_command("chat.txt {options} --save winner")
+    set_file("best", each(none, mine, read_file("winner")))
+    before = identify("best")
+    waiting = start_waiting("{options} --save best")
+
+    // This many calls work, and then either one fails or all the rest do.
+    working = each(0..=40)
+    is_lasting = each(false, true)
+    failing_calls = [working] + List.filled(if is_lasting { 100 } else { 0 }, 0)
+    scenarios.main_host().edit_disk(disk => { disk.failing_calls = failing_calls })
+    result = finish(waiting)
+    scenarios.main_host().edit_disk(disk => { disk.failing_calls = [] })
+
+    expect result.stdout == undisturbed.stdout
+    if working == 40 { expect result == undisturbed }  // So no call was left out.
+    message = result.stderr.lines().first_where(line => line.starts_with("keybreed: ")) else ""
+    expect result.exit_code == if message == "" { 0 } else { 2 }
+    if message.starts_with("keybreed: can't save: ") {
+      expect identify("best") == before
+    } else if message.starts_with("keybreed: best may have been replaced: ") {
+      expect is_lasting and (identify("best") == before or read_file("best") == read_file("winner"))
+    } else {
+      expect message is "" | "keybreed: best was saved, but the disk reported an error"
+      expect identify("best") != before and read_file("best") == read_file("winner")
+    }
+  })
+}

@@ -46,7 +46,9 @@ capitals, `␣`, extra spaces and tabs, blank lines, CRLF or no last newline.
     g? v- kz bx
 
 - **`--save FILE`** replaces only an empty file or a layout, and refuses any other before breeding.
-  If saving fails, the winner is still shown and the old file is kept. Both give exit code 2.
+  A save that fails later still shows the winner. Both give exit code 2.
+  - "Can't save" means that the run left the file as it was. If the winner did reach it, the run says
+    "saved, but the disk reported an error", and if it can't tell, that it "may have been replaced".
   - If the file holds other bytes than when the run began, or has appeared since, it's left alone, and
     the run says "can't save" and that it changed. One that was deleted is made again. A change in the
     very instant of saving, even by another run, isn't caught.

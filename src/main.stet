@@ -190,15 +190,18 @@ fn breed(edit run: Run, generations: Size, edit rng: Rng) {
 
 // Returns the exit code.
 fn save_winner(destination: Destination, run: Run) -> u8 {
-  destination.save(run.best.layout) catch e { return report_unsaved(e) }
+  destination.save(run.best.layout) catch e { return report_save_failure(e) }
   0
 }
 
-fn report_unsaved(failure: saving.Failure) -> u8 {
+fn report_save_failure(failure: saving.Failure) -> u8 {
   match failure {
     :not_a_layout(name) => io.report(2, "keybreed: can't save: {name} isn't a layout")
     :changed(name) => io.report(2, "keybreed: can't save: {name} changed during the run")
     :file_error(error) => io.report(2, "keybreed: can't save: {error}")
+    :saved_with_error(name) =>
+      io.report(2, "keybreed: {name} was saved, but the disk reported an error")
+    :maybe_replaced(name, error) => io.report(2, "keybreed: {name} may have been replaced: {error}")
   }
 }
 
@@ -287,7 +290,7 @@ fn main() -> u8 {
   claim before io.save(path, _, _) {
     last saving.read_replaceable(path) returned current
       and every saving.read_replaceable(_) returned earlier {
-        current is none or current == earlier
+        current is none or current?.contents == earlier?.contents
       }
   }
 
@@ -319,7 +322,7 @@ fn main() -> u8 {
     }
   }
 
-  if save_failure is some(failure) { return report_unsaved(failure) }
+  if save_failure is some(failure) { return report_save_failure(failure) }
 
   seed = options.seed else u64(Random.below(1_000_000))
   var rng = random.new(seed)

@@ -3,25 +3,40 @@ import io
 import ./layout { Layout }
 import ./layout_file
 
-pub type Failure = not_a_layout(name: Text) | changed(name: Text) | file_error(io.Error)
+pub type Failure =
+  // These three leave the file as it was.
+  | not_a_layout(name: Text)
+  | changed(name: Text)
+  | file_error(io.Error)
+  | saved_with_error(name: Text)
+  | maybe_replaced(name: Text, error: io.Error)
+
+// A file as it was found. The stat tells it from a replacement that has the same bytes.
+pub data Version { stat: io.Stat, contents: List<u8> }
 
 // Where the winner goes, and what the file held when the run began.
 pub type Destination { pub readonly path: Path, pub readonly original: List<u8>? }
 
 pub fn Destination.new(path: Path) -> Destination {
-  Destination { path, original: read_replaceable(path) }
+  Destination { path, original: read_replaceable(path)?.contents }
 }
 
 pub fn Destination.save(self, layout: Layout) {
-  if read_replaceable(@path) is some(current) and current != @original {
-    fail Failure.changed(@path.display())
+  name = @path.display()
+  before = read_replaceable(@path)
+  if before is some(found) and found.contents != @original { fail Failure.changed(name) }
+  text = layout_file.format(layout)
+  io.save(@path, text) catch e {
+    // A save can fail after it has replaced the file, and its error doesn't say whether it did.
+    after = read_replaceable(@path) catch _ { fail Failure.maybe_replaced(name, e) }
+    if after == before { fail Failure.file_error(e) }
+    if after is some(saved) and saved.contents == text.bytes { fail Failure.saved_with_error(name) }
+    fail Failure.maybe_replaced(name, e)
   }
-
-  io.save(@path, layout_file.format(layout)) catch e { fail Failure.file_error(e) }
 }
 
 // Returns none if the file is missing, and otherwise fails unless it's empty or a layout.
-fn read_replaceable(path: Path) -> List<u8>? {
+fn read_replaceable(path: Path) -> Version? {
   stat = try (io.stat(path) catch e { fail Failure.file_error(e) })
 
   // Reading a pipe or a device might never end.
@@ -31,5 +46,5 @@ fn read_replaceable(path: Path) -> List<u8>? {
     _ = layout_file.parse(contents) catch _ { fail Failure.not_a_layout(path.display()) }
   }
 
-  contents
+  Version { stat, contents }
 }

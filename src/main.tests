@@ -553,3 +553,13 @@ test "whichever calls of a save fail, what's said of the file is true" with scen
     }
   })
 }
+
+const not_text = CommandResult { exit_code: 1, stderr: "keybreed: the writing isn't UTF-8 text\n" }
+
+test "UTF-16 is refused, and so is one zero byte at the end" with scenarios {
+  with_tool(() => {
+    write_file("utf16", chat.bytes.flat_map(byte => [byte, 0]))
+    expect run_command("utf16 --from mine.keys -g 0") == not_text
+    expect run_command("- -s 1", input: "Six big boxes\n\u{0}") == not_text
+  })
+}

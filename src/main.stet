@@ -109,6 +109,9 @@ fn read_draft(take input: io.Reader) -> Draft {
 }
 
 fn read_writing(file: cli.FileOrDash) -> Writing {
+  // No part of the writing is taken in if it has a zero byte.
+  claim before Draft.read(bytes, _) { not bytes.has(0) }
+
   writing = read_draft(io.reader_or_stdin(file.path())).finish()
   if writing.letter_count() == 0 { fail Unusable.no_letters }
   writing

@@ -563,3 +563,22 @@ test "UTF-16 is refused, and so is one zero byte at the end" with scenarios {
     expect run_command("- -s 1", input: "Six big boxes\n\u{0}") == not_text
   })
 }
+
+test "a zero byte is refused wherever it is, and other control characters aren't" with scenarios {
+  with_tool(() => {
+    var bytes = copy each("ab ", "abc").repeat(batch_bytes).bytes
+    at = each(0, batch_bytes - 1, batch_bytes, bytes.size - 1)
+    bytes[at] = 0
+    expect run_command("- --save new", input: bytes) == not_text and read_file("new") is none
+    bytes[at] = each(0x01, 0x1b, 0x7f)
+    expect run_command("- -g 0 -p 2", input: bytes).stdout.contains("Took 1 character with no key")
+  })
+}
+
+test "zero bytes with no white space are refused without waiting for their end" with scenarios {
+  with_tool(() => {
+    endless = start_command("-")
+    endless.type_bytes(List.filled(2 * batch_bytes, 0))
+    expect endless.wait_for_exit(1m) == 1 and endless.stderr() == not_text.stderr
+  })
+}

@@ -19,6 +19,7 @@ None.
 11. The counts of layouts and of fresh starts are exact.
 12. A run never saves over a change that I made before it began to save.
 13. If it says "can't save", it has left my file as it was.
+14. Writing with a zero byte is never scored.
 
 ## Other rules
 - Case and accents are ignored, so É is typed as e, and ß as ss. A common ligature, such as æ or ﬁ, is

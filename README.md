@@ -30,6 +30,9 @@ again              57       27         5.4  ag: the index finger moves 2 rows
 …
 ```
 
+Writing that isn't UTF-8 is refused with exit code 1. So is writing that has a zero byte anywhere, as
+UTF-16 does, with the same message.
+
 ## Keeping a layout, and improving it
     tmp/main --seed 1 --save mine.keys              # writes the winner to a layout file
     tmp/main chat.txt --from mine.keys -g 0         # scores it on other writing
@@ -158,10 +161,10 @@ Proved:
 - **Screening children.** Without `--from`, a child is scored before it's made into a layout, and that
   score is exact. It passes just when it would earn a place in the population as it stands, so one
   that beats the population's best always passes.
-- **Reading.** Writing is accepted just when it's UTF-8. Capitals are typed as small letters, and
-  invisible characters and combining accents are dropped. A run of white space and characters with no
-  key is one space, or nothing at either end. Those with no key are counted exactly, once any ligature
-  is split. Long writing is read in pieces that end after white space, which changes none of that.
+- **Reading.** Each piece of the writing is accepted just when it's UTF-8 and has no zero byte. Capitals
+  are typed as small letters, and invisible characters and combining accents are dropped. A run of white
+  space and characters with no key is one space, or nothing at either end. Those with no key are counted
+  exactly, once any ligature is split. The pieces end after white space, which changes none of that.
 - **Clumsy words.** They're picked from a shortlist, which has only words of your writing. A word is on
   it with all its uses, unless it has no penalty or ten others on it have more penalty per stroke.
 - **The winner.** The best layout of the run is the one that's handed over to be drawn and to have its

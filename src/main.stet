@@ -87,11 +87,23 @@ fn next_batch(edit input: io.Reader) -> List<u8>? {
       return bytes
     }
 
+    // Zeros may go on without any white space, as they do in /dev/zero.
+    refuse_zero_bytes(input.buffered())
     wanted *= 2
   }
 }
 
-fn read_batch(bytes: [u8]) -> Draft { Draft.read(bytes) else fail Unusable.not_utf8 }
+// UTF-8 allows them, but they're the only sign of UTF-16 that has just ASCII characters.
+fn refuse_zero_bytes(bytes: [u8]) {
+  if bytes.has(0) { fail Unusable.not_utf8 }
+}
+
+fn read_batch(bytes: [u8]) -> Draft {
+  claim succeeds == (is_utf8(bytes) and not bytes.has(0))
+
+  refuse_zero_bytes(bytes)
+  Draft.read(bytes) else fail Unusable.not_utf8
+}
 
 fn read_draft(take input: io.Reader) -> Draft {
   // One batch isn't worth starting the other cores for.

@@ -582,3 +582,11 @@ test "zero bytes with no white space are refused without waiting for their end" 
     expect endless.wait_for_exit(1m) == 1 and endless.stderr() == not_text.stderr
   })
 }
+
+test "a mistyped folder is refused before any breeding" with scenarios {
+  with_tool(() => {
+    stderr = "keybreed: can't save: \"nope/best.keys\": no such file or folder\n"
+    expect run_command("chat.txt -g 1000 --save nope/best.keys")
+      == CommandResult { exit_code: 2, stderr }
+  })
+}

@@ -590,3 +590,37 @@ test "a mistyped folder is refused before any breeding" with scenarios {
       == CommandResult { exit_code: 2, stderr }
   })
 }
+
+// What may come before the file's name, and whether that's a folder.
+const folders: List<(Text, Bool)> = [
+  ("", true),
+  ("./", true),
+  ("keys/", true),
+  ("keys//old/", true),
+  ("keys/../", true),
+  ("/tmp/", true),
+  ("nope/", false),
+  ("keys/nope/", false),
+  ("nope/../", false),
+  ("/nope/", false),
+  ("mine.keys/", false),
+  ("mine.keys/old/", false),
+]
+
+test "on a sound disk, a run either saves or is refused before its writing is read" with scenarios {
+  with_tool(() => {
+    write_file("keys/old/mine.keys", mine)
+    (folder, is_folder) = each(folders)
+    name = each("new", "new/", "new/.", "in/")
+    files = scenarios.main_host().edit_disk(disk => (disk.files, disk.folders))
+    waiting = start_waiting("-g 0 -p 2 --save {folder}{name}")
+    if is_folder and name == "new" {
+      expect finish(waiting).exit_code == 0
+      expect run_command("in -g 0 --from {folder}{name}").exit_code == 0
+    } else {
+      expect waiting.exit_code() == 2 and waiting.stdout() == ""
+      expect waiting.stderr().starts_with("keybreed: can't save: \"{folder}{name}\": ")
+      expect scenarios.main_host().edit_disk(disk => (disk.files, disk.folders)) == files
+    }
+  })
+}

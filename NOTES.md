@@ -54,6 +54,8 @@ None.
 - `--save` makes a file that's missing. It refuses a folder, a device, a pipe, a file of only white
   space and a file that it can't read. It looks again after breeding, and the save fails if the file
   has become one of those, or anything else that isn't a layout.
+- A `--save` path that ends in a slash names a folder, so it's always refused. A link that leads into
+  a missing folder only fails when the winner is saved.
 - Only the `--save` file's bytes say whether it has changed. So an edit that's undone doesn't count,
   and respelling the same layout does.
 - `--pin` takes the next argument even if it starts with `-`. It may be empty, or given several

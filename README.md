@@ -48,8 +48,9 @@ capitals, `␣`, extra spaces and tabs, blank lines, CRLF or no last newline.
     ef hc ry i,
     g? v- kz bx
 
-- **`--save FILE`** replaces only an empty file or a layout, and refuses any other before breeding.
-  A save that fails later still shows the winner. Both give exit code 2.
+- **`--save FILE`** replaces only an empty file or a layout, and refuses any other before it reads the
+  writing. So it does if the folder is missing, or is a file, and it never makes one. A save that fails
+  later still shows the winner. All of these give exit code 2.
   - "Can't save" means that the run left the file as it was. If the winner did reach it, the run says
     "saved, but the disk reported an error", and if it can't tell, that it "may have been replaced".
   - If the file holds other bytes than when the run began, or has appeared since, it's left alone, and

@@ -143,7 +143,7 @@ test "a file that isn't a layout is never replaced" with scenarios {
 test "if saving fails, the winner is still shown and the old file is kept" with scenarios {
   with_tool(() => {
     scenarios.main_host().edit_disk(disk => { disk.free_bytes = 0 })
-    result = run_command("in -g 2 -s 1 --save {each("mine.keys", "nowhere/new")}")
+    result = run_command("in -g 2 -s 1 --save {each("mine.keys", "new")}")
     expect result.exit_code == 2 and result.stderr.starts_with("keybreed: can't save: ")
     expect result.stdout == run_command("in -g 2 -s 1").stdout
     expect read_file("mine.keys") == mine
@@ -622,5 +622,17 @@ test "on a sound disk, a run either saves or is refused before its writing is re
       expect waiting.stderr().starts_with("keybreed: can't save: \"{folder}{name}\": ")
       expect scenarios.main_host().edit_disk(disk => (disk.files, disk.folders)) == files
     }
+  })
+}
+
+test "if the folder is removed during the run, the winner is still shown" with scenarios {
+  with_tool(() => {
+    io.make_folders("keys")
+    waiting = start_waiting("-g 2 -s 1 --save keys/new")
+    io.remove("keys")
+    stderr = "keybreed: can't save: \"keys/new\": no such file or folder\n"
+    expect finish(waiting)
+      == CommandResult { ..run_command("chat.txt -g 2 -s 1"), exit_code: 2, stderr }
+    expect not io.exists("keys")
   })
 }

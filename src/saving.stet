@@ -1,5 +1,6 @@
 // Saves a layout, and never over a file that holds anything else or has changed during the run.
 import io
+import unix { FileInfo }
 import ./layout { Layout }
 import ./layout_file
 
@@ -18,7 +19,19 @@ pub data Version { stat: io.Stat, contents: List<u8> }
 pub type Destination { pub readonly path: Path, pub readonly original: List<u8>? }
 
 pub fn Destination.new(path: Path) -> Destination {
-  Destination { path, original: read_replaceable(path)?.contents }
+  found = read_replaceable(path)
+  if found is none { check_folder(path) }
+  Destination { path, original: found?.contents }
+}
+
+// Fails if a missing file can't be made because its folder is missing too, or is a file.
+fn check_folder(path: Path) {
+  if path.display().ends_with("/") { fail Failure.file_error(io.error(path, :not_folder)) }
+
+  // Unlike io.stat of the folder, this needs no more in package.stet than the file's own path.
+  if FileInfo.open_parent(path, :read) is :failed(reason) and reason is :missing | :not_folder {
+    fail Failure.file_error(io.error(path, reason))
+  }
 }
 
 pub fn Destination.save(self, layout: Layout) {

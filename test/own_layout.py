@@ -175,6 +175,35 @@ heard              30       23         4.6  rd: the ring finger moves 2 rows
 us                 58        9         4.5  us: the index finger moves 1 row
 """
 
+CONTROLS = """\
+Read 11 letters. The seed is 3.
+Took 2 characters with no key for spaces.
+
+generation  best score
+         0         122
+
+The best of 1 layout scores 122, against 122 for your layout.
+
+           index   middle  ring    little
+         ┌───────┬───────┬───────┬───────┐
+     top │  U q  │  L p  │  D j  │  . '  │
+         ├───────┼───────┼───────┼───────┤
+    home │  A s  │  ␣ n  │  T w  │  O m  │
+         ├───────┼───────┼───────┼───────┤
+   lower │  E f  │  H c  │  R y  │  I ,  │
+         ├───────┼───────┼───────┼───────┤
+  bottom │  G ?  │  V -  │  K z  │  B x  │
+         └───────┴───────┴───────┴───────┘
+Tap a key for its left character, and hold it for its right one. ␣ is the space.
+
+Moved 0 characters.
+
+clumsiest words  uses  penalty  per stroke  worst pair
+boxes               1       34         6.8  bo: the little finger moves 2 rows
+six                 1       11         3.7  ix: the little finger moves 1 row
+big                 1       10         3.3  bi: the little finger moves 1 row
+"""
+
 
 def check(options, expected, text="", exit_code=0):
     done = subprocess.run([PROGRAM, *options.split()], input=text.encode(), stdout=subprocess.PIPE, timeout=100)
@@ -197,7 +226,17 @@ with tempfile.TemporaryDirectory() as folder:
     check("chat.txt --from mine.keys --moves 2 --save mine.keys -g 20000 -s 1", TWO_MOVES)
     check("- --from mine.keys --moves 1 -g 3 -s 2", ONE_MOVE, text="Six big boxes\n")
 
+    os.mkdir("keys")
+    Path("keys/mine.keys").write_text(MINE)
+    check("- --from keys/mine.keys --save keys/new.keys -g 0 -s 3", CONTROLS, text="Six\x01big\x1bboxes\n")
+    assert Path("keys/new.keys").read_text() == MINE
+    check(
+        "chat.txt --from keys/new.keys --save keys/new.keys --moves 2 -g 20000 -s 4",
+        TWO_MOVES.replace("The seed is 1.", "The seed is 4."),
+    )
+    assert Path("keys/new.keys").read_text() == "uq lp bj .'\nas _n tw om\nef hc ry i,\ng? v- kz dx\n"
+
     os.mkfifo("pipe")
-    for name in ["chat.txt", "pipe", ".", "/dev/zero"]:
+    for name in ["chat.txt", "pipe", ".", "/dev/zero", "nope/best.keys", "nope/", "chat.txt/best.keys"]:
         check(f"chat.txt --save {name}", "", exit_code=2)
-    assert Path("chat.txt").read_text() == CHAT
+    assert Path("chat.txt").read_text() == CHAT and not Path("nope").exists()

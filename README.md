@@ -49,8 +49,8 @@ capitals, `␣`, extra spaces and tabs, blank lines, CRLF or no last newline.
     g? v- kz bx
 
 - **`--save FILE`** replaces only an empty file or a layout, and refuses any other before it reads the
-  writing. So it does if the folder is missing, or is a file, and it never makes one. A save that fails
-  later still shows the winner. All of these give exit code 2.
+  writing. A path whose folder is missing, or is a file, is refused then too, and no folder is made. A
+  save that fails later still shows the winner. All of these give exit code 2.
   - "Can't save" means that the run left the file as it was. If the winner did reach it, the run says
     "saved, but the disk reported an error", and if it can't tell, that it "may have been replaced".
   - If the file holds other bytes than when the run began, or has appeared since, it's left alone, and
@@ -175,11 +175,13 @@ Proved:
   no more have moved than you allowed. One that the writing never uses has moved only if a used one
   took its stroke. The winner is your layout, or else scores strictly lower.
 - **Saving.** What's saved is the winner, in exactly the form above. That text is always accepted as a
-  layout, and reads back as the very same one.
+  layout, and reads back as the very same one. The file is only written if a last check finds it missing,
+  or with the bytes that it had at the first check, which comes before your layout is read.
 
 Where the proofs stop, and what's only tested:
 - **What you ask for.** The proofs start from the options and your layout once they've been read. That
-  the right files are opened, which characters `--pin` names, and the exit codes are only tested.
+  the right files are opened, which characters `--pin` names, refusing a `--pin` that names a file, and
+  the exit codes are only tested.
 - **What's printed.** The drawing, the list of moves, every printed number, and picking and ordering
   the ten words from the shortlist. test/recount.py reads the drawing from the built program, and
   works them out again. It also checks which characters make up a word, which the proof takes as given.
@@ -192,6 +194,9 @@ Where the proofs stop, and what's only tested:
   run. Also counting the letters, finding which characters are never used, and making up the sample.
 - **Layout files.** The looser spellings, the mistakes, and that `--save` does write a file, whole or
   not at all. It's proved that a file is checked before it's replaced, but the check is only tested.
+  So are refusing a missing folder, and making a deleted file again.
+- **Failed saves.** That the message is true of the file. The tests fail each call of a save in turn.
+  test/failing_disk.py fails the built program's syncs. It needs strace, and is skipped without it.
 - **Whole generations.** That as many layouts are tried as the count says, that a child who passes
   screening joins the population, even as its new best, and which layouts drop out. Also that scoring
   many generations at once skips only those that change nothing. The tests compare these with making

@@ -194,6 +194,8 @@ test "with no generations, my layout is just scored" with scenarios {
 
       """
     expect run_command("chat.txt --from loose -g 0 -s 1") == CommandResult { exit_code: 0, stdout }
+    expect run_command("chat.txt --from mine.keys --pin chat.txt -g 0 -s 2")
+      == CommandResult { exit_code: 0, stdout: stdout.replace("seed is 1", "seed is 2") }
   })
 }
 

@@ -4,8 +4,8 @@ import unix { FileInfo }
 import ./layout { Layout }
 import ./layout_file
 
+// The first three leave the file as it was.
 pub type Failure =
-  // These three leave the file as it was.
   | not_a_layout(name: Text)
   | changed(name: Text)
   | file_error(io.Error)
@@ -16,7 +16,7 @@ pub type Failure =
 pub data Version { stat: io.Stat, contents: List<u8> }
 
 // Where the winner goes, and what the file held when the run began.
-pub type Destination { pub readonly path: Path, pub readonly original: List<u8>? }
+pub type Destination { path: Path, original: List<u8>? }
 
 pub fn Destination.new(path: Path) -> Destination {
   found = read_replaceable(path)

@@ -5,21 +5,20 @@ None.
 
 ## Rules that must always hold
 1. Every letter has exactly one way to be typed, and no way of typing gives two letters.
-2. A score is a whole number, and is exactly what I'd get by counting stroke by stroke. No pair is
-   missed or charged twice where two blocks meet.
-3. The best layout never gets worse from one generation to the next, even across a fresh start.
-4. The keyboard that's drawn is the winner, and the score and the words beside it are its own.
+2. A score is a whole number, and is exactly what I'd get by counting the whole writing stroke by
+   stroke. No pair is missed or charged twice where two blocks meet. It may be worked out on a digest
+   of the writing, so long as the mapping, comparing and totaling use vector instructions.
+3. The best layout never gets worse from one generation to the next, even across a fresh start, so the
+   winner never scores worse than the layout that I started from.
+4. The keyboard that's drawn is the winner. The score and the words beside it are its own, and a saved
+   layout reads back as that very keyboard.
 5. The same writing, options and seed give me the same keyboard again.
-6. A candidate may be scored on a digest of the writing, so long as the mapping, comparing and
-   totaling use vector instructions, and each score is exactly the plain count of the whole writing.
-7. In the winner, no pinned character has moved, and no more have moved than I allowed.
-8. The winner never scores worse than the layout that I started from.
-9. A saved layout reads back as the very keyboard that was drawn.
-10. No layout that was bred before a fresh start is a parent after it.
-11. The counts of layouts and of fresh starts are exact.
-12. A run never saves over a change that I made before it began to save.
-13. If it says "can't save", it has left my file as it was.
-14. Writing with a zero byte is never scored.
+6. In the winner, no pinned character has moved, and no more have moved than I allowed.
+7. No layout that was bred before a fresh start is a parent after it.
+8. The counts of layouts and of fresh starts are exact.
+9. A run never saves over a change that I made before it began to save.
+10. If it says "can't save", it has left my file as it was.
+11. Writing with a zero byte is never scored.
 
 ## Other rules
 - Case and accents are ignored, so É is typed as e, and ß as ss. A common ligature, such as æ or ﬁ, is
@@ -36,12 +35,9 @@ None.
 - Writing that isn't UTF-8, or has no letters, is refused with exit code 1. A wrong option or a file
   that can't be read gives 2.
 - With no `--seed`, each run picks a new seed and prints it.
-- Without `--from`, generation 0 is the alphabetical layout and shuffled ones.
 - Generation 0 is shown with up to ten later generations, including the last.
 - A population has room for at least 2 layouts. Of those with the same score, only the oldest
   lives on. The count of layouts tried includes any repeats.
-- With `--restart`, the progress table and the winner go by the best layout of the whole run so far,
-  as rule 3 demands. It's kept apart from the population, and a tie goes to the one found first.
 - A fresh start carries on with the seed's random numbers, so each one is different. With `--from`,
   the scout starts afresh too.
 - A word is a run of letters, with any apostrophes inside it. A hyphen splits it.

@@ -1,6 +1,5 @@
 // The command line: reads the writing, and prints what's made of it.
 import cli
-import cores
 import io
 import random { Rng }
 import system
@@ -11,14 +10,14 @@ import ./drawing
 import ./layout { Layout }
 import ./layout_file
 import ./origin { MoveCount, Origin, Pins }
-import ./piece
 import ./progress
+import ./reading
 import ./run { RestartInterval, Run }
 import ./sample
 import ./saving
 import ./saving { Destination }
 import ./score { score, true_score }
-import ./writing { Draft, Writing }
+import ./writing { Writing }
 
 // Breeds a layout for a sixteen-key keyboard that suits your writing.
 data Options {
@@ -48,89 +47,12 @@ Options is cli.Cli {
 const progress_lines = 10
 const clumsy_words = 10
 
-table Unusable | message: Str {
-  not_utf8     | "the writing isn't UTF-8 text"
-  no_letters   | "the writing has no letters from a to z"
-}
-
-// A core takes about this much of the input at a time.
-const batch_bytes = 32 * 1024
-
-// Returns the next part of the input that ends in white space, or all that's left.
-fn next_batch(edit input: io.Reader) -> List<u8>? {
-  // The next batch starts where this one ends.
-  claim if succeeds {
-    input.position() == (old input).position() + (result?.size else 0)
-  }
-
-  // A word is never cut in two, and the writing stops only where the input does.
-  claim if succeeds {
-    (result is some(batch) and batch.last() is some(byte) and byte.is_space())
-      or (last io.Reader.fill(_, asked) returned got
-        and (result?.size else 0) == got
-        and got < asked)
-  }
-
-  // A read that fails is never taken for the end.
-  claim if succeeds { io.Reader.fill never failed }
-
-  var wanted = batch_bytes
-  loop {
-    invariant wanted > 0
-
-    available = input.fill(wanted)
-    if available == 0 { return none }
-    size = if available < wanted { available } else { piece.first_size(input.buffered(), wanted) }
-    if size is some(whole) {
-      bytes = copy input.buffered()[..whole]
-      input.skip(whole)
-      return bytes
-    }
-
-    // Zeros may go on without any white space, as they do in /dev/zero.
-    refuse_zero_bytes(input.buffered())
-    wanted *= 2
-  }
-}
-
-// UTF-8 allows them, but they're the only sign of UTF-16 that has just ASCII characters.
-fn refuse_zero_bytes(bytes: [u8]) {
-  if bytes.has(0) { fail Unusable.not_utf8 }
-}
-
-fn read_batch(bytes: [u8]) -> Draft {
-  claim succeeds == (is_utf8(bytes) and not bytes.has(0))
-
-  refuse_zero_bytes(bytes)
-  Draft.read(bytes) else fail Unusable.not_utf8
-}
-
-fn read_draft(take input: io.Reader) -> Draft {
-  // One batch isn't worth starting the other cores for.
-  if input.fill(batch_bytes) < batch_bytes { return read_batch(input.buffered()) }
-  (draft, _) = cores.fold_stream(
-    input,
-    next_batch,
-    :in_order,
-    Draft(),
-    bytes => read_batch(bytes),
-    (edit so_far, take later) => so_far.append(later),
-  )
-
-  draft
-}
-
-fn read_writing(file: cli.FileOrDash) -> Writing {
-  // No part of the writing is taken in if it has a zero byte.
-  claim before Draft.read(bytes, _) { not bytes.has(0) }
-
-  writing = read_draft(io.reader_or_stdin(file.path())).finish()
-  if writing.letter_count() == 0 { fail Unusable.no_letters }
-  writing
-}
-
 fn obtain_writing(file: cli.FileOrDash?, edit rng: Rng) -> Writing {
-  if file is some(named) { read_writing(named) } else { Writing(sample.make_up(edit rng)) }
+  if file is some(named) {
+    reading.read_writing(named.path())
+  } else {
+    Writing(sample.make_up(edit rng))
+  }
 }
 
 fn read_options() -> (Options, Pins) {
@@ -343,7 +265,7 @@ fn main() -> u8 {
   var rng = random.new(seed)
   writing = obtain_writing(options.file, edit rng) catch e {
     return match e {
-      Unusable(problem) => io.report(1, "keybreed: {system.unquoted_line(problem.message)}")
+      reading.Unusable(problem) => io.report(1, "keybreed: {system.unquoted_line(problem.message)}")
       io.Error(error) => io.report(2, "keybreed: {error}")
     }
   }

@@ -3,6 +3,7 @@ import sim
 import server/scenarios {
   CommandResult, HostProcess, read_file, run_command, start_command, write_file,
 }
+import ./reading { batch_bytes }
 
 const pangram = "The quick brown fox jumps over the lazy dog.\n"
 const chat = """
@@ -80,33 +81,6 @@ test "writing of several batches is read to its end" with scenarios {
     expect run_command("spoiled")
       == CommandResult { exit_code: 1, stderr: "keybreed: the writing isn't UTF-8 text\n" }
   })
-}
-
-// Standard input that breaks after this many bytes.
-shared type BrokenInput { left: Size }
-
-BrokenInput is Stdin {
-  fn read(edit self, max_bytes: Int) -> Stdin.read {
-    if @left == 0 { return :failed(:denied) }
-    size = min(max_bytes, @left)
-    @left -= size
-    :ok(List.filled_by(size, at => "ab "[at % 3]))
-  }
-
-  fn read_into(edit self, edit into: [u8]) -> Stdin.read_into {
-    :ok(bytes) = @read(into.size) else return :failed(:denied)
-    into[..bytes.size].copy_from(bytes)
-    :ok(bytes.size)
-  }
-
-  fn open_file(self) -> Stdin.open_file { :stream }
-  fn stat_file(self) -> Stdin.stat_file { :stream }
-}
-
-test "a read that fails partway isn't taken for the end of the writing" {
-  with Stdin = BrokenInput { left: each(0, 10, batch_bytes, 3 * batch_bytes + 10) } {
-    expect read_draft(io.stdin()) fails io.Error { reason: :denied, .. }
-  }
 }
 
 test "with no file, a sample is made up" with scenarios {

@@ -4,45 +4,21 @@ import io
 import random { Rng }
 import system
 import ./alphabet
-import ./breeding { Population, PopulationSize }
+import ./breeding { Population }
 import ./clumsy
 import ./drawing
 import ./layout { Layout }
 import ./layout_file
+import ./options { read_options }
 import ./origin { MoveCount, Origin, Pins }
 import ./progress
 import ./reading
-import ./run { RestartInterval, Run }
+import ./run { Run }
 import ./sample
 import ./saving
 import ./saving { Destination }
 import ./score { score, true_score }
 import ./writing { Writing }
-
-// Breeds a layout for a sixteen-key keyboard that suits your writing.
-data Options {
-  file: cli.FileOrDash?,  // your writing, or - for standard input; without it, a sample is made up
-  generations: Size = 250,  // how many generations to breed
-  population: PopulationSize = 32,  // how many layouts to try in each
-  restart: RestartInterval?,  // start the breeding afresh after every N generations
-  seed: u64?,  // repeat the run that printed this seed
-  save: cli.File?,  // write the winner to this layout file
-  from: cli.File?,  // breed from the layout in this file
-  pin: List<cli.AnyText>,  // keep these characters where --from has them, with _ for the space
-  moves: MoveCount?,  // let at most this many characters move from where --from has them
-}
-
-Options is cli.Cli {
-  file as "FILE",
-  generations as "-g --generations N",
-  population as "-p --population N",
-  restart as "--restart N",
-  seed as "-s --seed N",
-  save as "--save FILE",
-  from as "--from FILE",
-  pin as "--pin CHARS",
-  moves as "--moves N"
-}
 
 const progress_lines = 10
 const clumsy_words = 10
@@ -53,42 +29,6 @@ fn obtain_writing(file: cli.FileOrDash?, edit rng: Rng) -> Writing {
   } else {
     Writing(sample.make_up(edit rng))
   }
-}
-
-fn read_options() -> (Options, Pins) {
-  options = cli.read<Options>("keybreed")
-
-  // `--pin $PINS chat.txt` comes to this when the variable is empty.
-  if options.file is none and options.pin.first_where(pin => names_a_file(pin)) is some(name) {
-    fail cli.invalid("keybreed", "--pin: {name.text()} is a file, and no writing is named")
-  }
-
-  if options.from is none {
-    if not options.pin.is_empty() { fail cli.invalid("keybreed", "--pin needs --from") }
-    if options.moves is not none { fail cli.invalid("keybreed", "--moves needs --from") }
-  }
-
-  pins = parse_pins(options.pin.flat_map(pin => pin.text().char_list())) catch e {
-    fail cli.invalid("keybreed", "--pin: {system.unquoted_line(e.message())}")
-  }
-
-  (options, pins)
-}
-
-// A folder doesn't count, and nor does a name that can't be looked up, such as one that's too long.
-fn names_a_file(pin: cli.AnyText) -> Bool {
-  stat = io.stat(system.any_path(pin.text())) catch _ { return false }
-  stat is some(found) and found.kind is not :folder
-}
-
-fn parse_pins(characters: [Char]) -> Pins {
-  var pins = [false; alphabet.size]
-  for character in characters {
-    symbol = layout_file.symbol_of(character) else fail layout_file.Problem.no_key(character)
-    pins[symbol] = true
-  }
-
-  pins
 }
 
 fn read_layout(path: Path?) -> Layout? { layout_file.parse(io.read(try path)) }

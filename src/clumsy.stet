@@ -70,7 +70,7 @@ fn assess(layout: Layout, word: [Symbol], uses: Int) -> ClumsyWord? {
 fn reason(first: Stroke, second: Stroke) -> Text {
   finger = finger_of(second)
   rows = (Int(row_of(second)) - Int(row_of(first))).abs()
-  distance = rows.with_noun("row", "rows")
+  distance = rows.with_noun("row")
   if finger == finger_of(first) {
     if rows == 0 { "the same key twice" } else { "the {finger.name} finger moves {distance}" }
   } else if rows == 0 {

@@ -5,23 +5,21 @@ import random { Rng }
 import system
 import ./alphabet
 import ./breeding { Population }
-import ./clumsy
-import ./drawing
 import ./layout { Layout }
 import ./layout_file
 import ./options { read_options }
 import ./origin { MoveCount, Origin, Pins }
 import ./progress
 import ./reading
+import ./report { print_source, print_winner }
 import ./run { Run }
 import ./sample
 import ./saving
 import ./saving { Destination }
-import ./score { score, true_score }
+import ./score { true_score }
 import ./writing { Writing }
 
 const progress_lines = 10
-const clumsy_words = 10
 
 fn obtain_writing(file: cli.FileOrDash?, edit rng: Rng) -> Writing {
   if file is some(named) {
@@ -32,14 +30,6 @@ fn obtain_writing(file: cli.FileOrDash?, edit rng: Rng) -> Writing {
 }
 
 fn read_layout(path: Path?) -> Layout? { layout_file.parse(io.read(try path)) }
-
-fn print_source(writing: Writing, is_sample: Bool, seed: u64) {
-  verb = if is_sample { "Made up" } else { "Read" }
-  Console.print("{verb} {counted(writing.letter_count(), "letter")}. The seed is {seed}.")
-  if writing.keyless_count > 0 {
-    Console.print("Took {counted(writing.keyless_count, "character")} with no key for spaces.")
-  }
-}
 
 fn breed(edit run: Run, generations: Size, edit rng: Rng) {
   // Nothing is lost between one row of the table and the next.
@@ -80,42 +70,6 @@ fn report_save_failure(failure: saving.Failure) -> u8 {
       io.report(2, "keybreed: {name} was saved, but the disk reported an error")
     :maybe_replaced(name, error) => io.report(2, "keybreed: {name} may have been replaced: {error}")
   }
-}
-
-fn print_winner(run: Run) {
-  // The keyboard that's drawn is the winner, and the words are worked out for that same layout.
-  claim before drawing.draw(drawn) { drawn == run.best.layout }
-  claim before clumsy.clumsiest(judged, writing, _) {
-    judged == run.best.layout and identical(writing, run.population.writing)
-  }
-
-  Console.print("")
-  if run.restart_interval is not none {
-    Console.print("Started afresh {counted(run.restart_count, "time")}.")
-  }
-
-  population = run.population
-  winner = run.best
-  tried = counted(run.tried_count(), "layout")
-  best = winner.score.with_commas()
-  (start, start_name) = match population.origin() {
-    some(origin) => (origin.layout, "for your layout")
-    none => (Layout.alphabetical(), "in alphabetical order")
-  }
-
-  baseline = score(start, population.writing).with_commas()
-  Console.print("The best of {tried} scores {best}, against {baseline} {start_name}.\n")
-  Console.print(drawing.draw(winner.layout))
-  if population.origin() is some(origin) {
-    Console.print("\n{drawing.list_moves(origin, winner.layout)}")
-  }
-
-  words = clumsy.clumsiest(winner.layout, population.writing, clumsy_words)
-  Console.print("\n{clumsy.describe(words).trim_end()}")
-}
-
-fn counted(count: Int, noun: Str) -> Text {
-  "{count.with_commas()} {noun}{if count == 1 { "" } else { "s" }}"
 }
 
 spec fn is_improvement(

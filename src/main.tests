@@ -3,6 +3,7 @@ import sim
 import server/scenarios {
   CommandResult, HostProcess, read_file, run_command, start_command, write_file,
 }
+import ./drawing
 import ./reading { batch_bytes }
 
 const pangram = "The quick brown fox jumps over the lazy dog.\n"

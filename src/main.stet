@@ -57,20 +57,12 @@ fn breed(edit run: Run, generations: Size, edit rng: Rng) {
 
 // Returns the exit code.
 fn save_winner(destination: Destination, run: Run) -> u8 {
-  destination.save(run.best.layout) catch e { return report_save_failure(e) }
+  destination.save(run.best.layout) catch e { return complain(2, e.message()) }
   0
 }
 
-fn report_save_failure(failure: saving.Failure) -> u8 {
-  match failure {
-    :not_a_layout(name) => io.report(2, "keybreed: can't save: {name} isn't a layout")
-    :changed(name) => io.report(2, "keybreed: can't save: {name} changed during the run")
-    :file_error(error) => io.report(2, "keybreed: can't save: {error}")
-    :saved_with_error(name) =>
-      io.report(2, "keybreed: {name} was saved, but the disk reported an error")
-    :maybe_replaced(name, error) => io.report(2, "keybreed: {name} may have been replaced: {error}")
-  }
-}
+// Returns the exit code that it's given.
+fn complain(exit_code: u8, message: LogLine) -> u8 { io.report(exit_code, "keybreed: {message}") }
 
 spec fn is_improvement(
   winner: Layout,
@@ -145,22 +137,20 @@ fn main() -> u8 {
 
   own_layout = read_layout(options.from?.path()) catch e {
     return match e {
-      layout_file.Mistake(mistake) => io.report(
-        1,
-        "keybreed: the --from file isn't a layout: {system.unquoted_line(mistake.message())}",
-      )
-      io.Error(error) => io.report(2, "keybreed: {error}")
+      layout_file.Mistake(mistake) =>
+        complain(1, "the --from file isn't a layout: {system.unquoted_line(mistake.message())}")
+      io.Error(error) => complain(2, "{error}")
     }
   }
 
-  if save_failure is some(failure) { return report_save_failure(failure) }
+  if save_failure is some(failure) { return complain(2, failure.message()) }
 
   seed = options.seed else u64(Random.below(1_000_000))
   var rng = random.new(seed)
   writing = obtain_writing(options.file, edit rng) catch e {
     return match e {
-      reading.Unusable(problem) => io.report(1, "keybreed: {system.unquoted_line(problem.message)}")
-      io.Error(error) => io.report(2, "keybreed: {error}")
+      reading.Unusable(problem) => complain(1, problem.message)
+      io.Error(error) => complain(2, "{error}")
     }
   }
 

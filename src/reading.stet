@@ -5,7 +5,7 @@ import ./piece
 import ./writing { Draft, Writing }
 
 // Writing is text if it's UTF-8 and has no zero byte.
-pub table Unusable | message: Str {
+pub table Unusable | message: LogLine {
   not_text         | "the writing isn't UTF-8 text"
   no_letters       | "the writing has no letters from a to z"
 }

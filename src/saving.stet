@@ -1,5 +1,6 @@
 // Saves a layout, and never over a file that holds anything else or has changed during the run.
 import io
+import system
 import unix { FileInfo }
 import ./layout { Layout }
 import ./layout_file
@@ -11,6 +12,22 @@ pub type Failure =
   | file_error(io.Error)
   | saved_with_error(name: Text)
   | maybe_replaced(name: Text, error: io.Error)
+
+pub fn Failure.message(self) -> LogLine {
+  match self {
+    :not_a_layout(name) => "can't save: {shown(name)} isn't a layout"
+    :changed(name) => "can't save: {shown(name)} changed during the run"
+    :file_error(error) => "can't save: {error}"
+    :saved_with_error(name) => "{shown(name)} was saved, but the disk reported an error"
+    :maybe_replaced(name, error) => "{shown(name)} may have been replaced: {error}"
+  }
+}
+
+// Quotes a name unless it's a plain word. A LogLine does that too, but not at its very start.
+fn shown(name: Str) -> LogLine {
+  spaced: LogLine = " {name}"
+  system.unquoted_line(spaced[1..])
+}
 
 // A file as it was found. The stat tells it from a replacement that has the same bytes.
 pub data Version { stat: io.Stat, contents: List<u8> }

@@ -1,4 +1,4 @@
-// The command line: reads the writing, and prints what's made of it.
+// The course of a run, from its options to its winner, and the exit code for each way it can fail.
 import cli
 import io
 import random { Rng }
@@ -7,7 +7,7 @@ import ./alphabet
 import ./breeding { Population }
 import ./layout { Layout }
 import ./layout_file
-import ./options { read_options }
+import ./options { Options, read_options }
 import ./origin { MoveCount, Origin, Pins }
 import ./progress
 import ./reading
@@ -19,7 +19,45 @@ import ./saving { Destination }
 import ./score { true_score }
 import ./writing { Writing }
 
-const progress_lines = 10
+// Returns the exit code, unless the run is refused before any breeding.
+fn carry_out_run() -> u8 {
+  (options, pins) = read_options()
+  (destination, own_layout) = read_layout_files(options)
+  seed = options.seed else u64(Random.below(1_000_000))
+  var rng = random.new(seed)
+  writing = obtain_writing(options.file, edit rng)
+  print_source(writing, options.file is none, seed)
+
+  population = if own_layout is some(layout) {
+    max_moves = options.moves else alphabet.size
+    origin = Origin { layout, use_counts: writing.counts, pins, max_moves }
+    Population.from_origin(writing, options.population, origin)
+  } else {
+    Population(writing, options.population, edit rng)
+  }
+
+  var run = Run(population, options.restart)
+  breed(edit run, options.generations, edit rng)
+
+  // It's saved first, since printing ends the run if nobody is reading any more.
+  exit_code = if destination is some(file) { save_winner(file, run) } else { 0 }
+  print_winner(run)
+  exit_code
+}
+
+// The --save file is read first. It may be the --from file too, and in the other order an edit
+// between the two reads would be lost. But if both have a fault, it's --from's that is reported.
+fn read_layout_files(options: Options) -> (Destination?, Layout?) {
+  from = options.from?.path()
+  destination = options.save.map(file => Destination(file.path())) catch e {
+    _ = read_layout(from)
+    fail e
+  }
+
+  (destination, read_layout(from))
+}
+
+fn read_layout(path: Path?) -> Layout? { layout_file.parse(io.read(try path)) }
 
 fn obtain_writing(file: cli.FileOrDash?, edit rng: Rng) -> Writing {
   if file is some(named) {
@@ -29,7 +67,7 @@ fn obtain_writing(file: cli.FileOrDash?, edit rng: Rng) -> Writing {
   }
 }
 
-fn read_layout(path: Path?) -> Layout? { layout_file.parse(io.read(try path)) }
+const progress_lines = 10
 
 fn breed(edit run: Run, generations: Size, edit rng: Rng) {
   // Nothing is lost between one row of the table and the next.
@@ -59,21 +97,6 @@ fn breed(edit run: Run, generations: Size, edit rng: Rng) {
 fn save_winner(destination: Destination, run: Run) -> u8 {
   destination.save(run.best.layout) catch e { return complain(2, e.message()) }
   0
-}
-
-// Returns the exit code that it's given.
-fn complain(exit_code: u8, message: LogLine) -> u8 { io.report(exit_code, "keybreed: {message}") }
-
-spec fn is_improvement(
-  winner: Layout,
-  start: Layout,
-  writing: Writing,
-  pins: Pins,
-  moves: MoveCount?,
-) -> Bool {
-  max_moves = moves else alphabet.size
-  Origin { layout: start, use_counts: writing.counts, pins, max_moves }.allows(winner)
-    and (winner == start or true_score(winner, writing) < true_score(start, writing))
 }
 
 fn main() -> u8 {
@@ -125,49 +148,29 @@ fn main() -> u8 {
 
   claim never uses files except [files.read, io.save]
 
-  (options, pins) = read_options() catch e { return cli.report(e) }
-
-  // This is read before --from, which may be the same file, or an edit between the two would be
-  // lost. Its fault is reported after --from's.
-  var save_failure: saving.Failure? = none
-  destination = options.save.map(file => Destination(file.path())) catch e {
-    save_failure = e
-    none
-  }
-
-  own_layout = read_layout(options.from?.path()) catch e {
-    return match e {
+  carry_out_run() catch e {
+    match e {
+      cli.Error(error) => cli.report(error)
       layout_file.Mistake(mistake) =>
         complain(1, "the --from file isn't a layout: {system.unquoted_line(mistake.message())}")
-      io.Error(error) => complain(2, "{error}")
-    }
-  }
-
-  if save_failure is some(failure) { return complain(2, failure.message()) }
-
-  seed = options.seed else u64(Random.below(1_000_000))
-  var rng = random.new(seed)
-  writing = obtain_writing(options.file, edit rng) catch e {
-    return match e {
       reading.Unusable(problem) => complain(1, problem.message)
+      saving.Failure(failure) => complain(2, failure.message())
       io.Error(error) => complain(2, "{error}")
     }
   }
+}
 
-  print_source(writing, options.file is none, seed)
-  population = if own_layout is some(layout) {
-    max_moves = options.moves else alphabet.size
-    origin = Origin { layout, use_counts: writing.counts, pins, max_moves }
-    Population.from_origin(writing, options.population, origin)
-  } else {
-    Population(writing, options.population, edit rng)
-  }
+// Returns the exit code that it's given.
+fn complain(exit_code: u8, message: LogLine) -> u8 { io.report(exit_code, "keybreed: {message}") }
 
-  var run = Run(population, options.restart)
-  breed(edit run, options.generations, edit rng)
-
-  // It's saved first, since printing ends the run if nobody is reading any more.
-  exit_code = if destination is some(file) { save_winner(file, run) } else { 0 }
-  print_winner(run)
-  exit_code
+spec fn is_improvement(
+  winner: Layout,
+  start: Layout,
+  writing: Writing,
+  pins: Pins,
+  moves: MoveCount?,
+) -> Bool {
+  max_moves = moves else alphabet.size
+  Origin { layout: start, use_counts: writing.counts, pins, max_moves }.allows(winner)
+    and (winner == start or true_score(winner, writing) < true_score(start, writing))
 }

@@ -1,42 +1,25 @@
-// These tests run the real main on a simulated machine.
+// Whole runs of the real main, on the simulated machine that src/machine.tests sets up.
 import sim
-import server/scenarios {
-  CommandResult, HostProcess, read_file, run_command, start_command, write_file,
-}
+import server/scenarios { CommandResult, read_file, run_command, start_command, write_file }
 import ./drawing
+import ./machine { chat, finish, mine, pangram, set_file, start_waiting, with_tool }
 import ./reading { batch_bytes }
-
-const pangram = "The quick brown fox jumps over the lazy dog.\n"
-const chat = """
-  Back soon, Bob. My bus is six minutes away, at the stop.
-  Can you bring the box of books? I'm in room 12.
-  """
-const mine = "uq lp dj .'\nas _n tw om\nef hc ry i,\ng? v- kz bx\n"
-
-fn with_tool(scene: fn()) {
-  scenarios.run(
-    main,
-    autostart: false,
-    files: [("in", pangram), ("chat.txt", chat), ("mine.keys", mine)],
-    scene,
-  )
-}
 
 test "a seed repeats a run, from a file or standard input" with scenarios {
   with_tool(() => {
-    first = run_command("in -g 5")
+    first = run_command("pangram.txt -g 5")
     expect first.stdout.starts_with("Read 35 letters. The seed is ")
     seed = (first.stdout.lines()[0].words().last() else panic("no seed")).trim_suffix(".")
     expect run_command("- -g 5 --seed {seed}", input: pangram) == first
-    expect run_command("in -g 5 -s 1").stdout.lines()[1..]
-      != run_command("in -g 5 -s 2").stdout.lines()[1..]
+    expect run_command("pangram.txt -g 5 -s 1").stdout.lines()[1..]
+      != run_command("pangram.txt -g 5 -s 2").stdout.lines()[1..]
   })
 }
 
 test "the first and last generations are shown, and some between" with scenarios {
   with_tool(() => {
     (generations, shown) = each((0, "0"), (2, "0 1 2"), (23, "0 3 6 9 12 15 18 21 23"))
-    lines = run_command("in -p 2 -g {generations}").stdout.lines()
+    lines = run_command("pangram.txt -p 2 -g {generations}").stdout.lines()
     progress = lines
       .map(line => line.words().list())
       .filter(words => words.size == 2 and words[0].to_int() is not none)
@@ -54,7 +37,9 @@ test "characters with no key are reported" with scenarios {
 
 test "a number that's out of range is refused" with scenarios {
   with_tool(() => {
-    result = run_command(each("in -p 1", "in -g -1", "in -s -1", "in -g many"))
+    result = run_command(
+      each("pangram.txt -p 1", "pangram.txt -g -1", "pangram.txt -s -1", "pangram.txt -g many")
+    )
     expect result.exit_code == 2 and result.stdout == ""
   })
 }
@@ -94,8 +79,8 @@ test "saving writes the keyboard that's drawn, and changes nothing that's printe
   with_tool(() => {
     write_file("empty", "")
     name = each("new", "empty", "mine.keys")
-    result = run_command("in -g 2 -s 1 --save {name}")
-    expect result == run_command("in -g 2 -s 1")
+    result = run_command("pangram.txt -g 2 -s 1 --save {name}")
+    expect result == run_command("pangram.txt -g 2 -s 1")
 
     saved = read_file(name) else panic("nothing was saved")
     expect saved == layout_file.format(layout_file.parse(saved))
@@ -108,7 +93,7 @@ test "a file that isn't a layout is never replaced" with scenarios {
     contents: Text = each(pangram, "\n", mine[..36], "{mine}My favorite!\n")
     destination = Destination("other")
     write_file("other", contents)
-    expect run_command("in --save other")
+    expect run_command("pangram.txt --save other")
       == CommandResult { exit_code: 2, stderr: "keybreed: can't save: other isn't a layout\n" }
     expect destination.save(Layout.alphabetical()) fails :not_a_layout(_)
     expect read_file("other") == contents
@@ -118,15 +103,15 @@ test "a file that isn't a layout is never replaced" with scenarios {
 test "if saving fails, the winner is still shown and the old file is kept" with scenarios {
   with_tool(() => {
     scenarios.main_host().edit_disk(disk => { disk.free_bytes = 0 })
-    result = run_command("in -g 2 -s 1 --save {each("mine.keys", "new")}")
+    result = run_command("pangram.txt -g 2 -s 1 --save {each("mine.keys", "new")}")
     expect result.exit_code == 2 and result.stderr.starts_with("keybreed: can't save: ")
-    expect result.stdout == run_command("in -g 2 -s 1").stdout
+    expect result.stdout == run_command("pangram.txt -g 2 -s 1").stdout
     expect read_file("mine.keys") == mine
   })
 }
 
 test "a crash leaves the old layout or the new one" with scenarios {
-  with_tool(() => scenarios.check_all_or_nothing("in -g 0 -p 2 -s 1 --save mine.keys"))
+  with_tool(() => scenarios.check_all_or_nothing("pangram.txt -g 0 -p 2 -s 1 --save mine.keys"))
 }
 
 test "with no generations, my layout is just scored" with scenarios {
@@ -199,7 +184,7 @@ test "a run with no layout to start from prints and writes nothing" with scenari
     )
 
     // A fault in the --save file comes second.
-    expect run_command("in --from {name} --save {each("new", "twice")}")
+    expect run_command("pangram.txt --from {name} --save {each("new", "twice")}")
       == CommandResult { exit_code, stderr: "keybreed: {message}\n" }
     expect read_file("new") is none
   })
@@ -243,7 +228,7 @@ test "wrong limits are refused" with scenarios {
       ("--from mine.keys --moves -1", "--moves"),
     )
 
-    result = run_command("in {options} --save new")
+    result = run_command("pangram.txt {options} --save new")
     expect result.exit_code == 2 and result.stdout == "" and result.stderr.contains(message)
     expect read_file("new") is none
   })
@@ -368,7 +353,7 @@ const pin_values: List<(Text, Bool)> = [
   (".", false),
   ("keys", false),
   ("e".repeat(300), false),
-  ("in", true),
+  ("pangram.txt", true),
   ("-e,t", true),
   ("chat 2.txt", true),
   ("keys/empty", true),
@@ -401,20 +386,6 @@ test "when writing is named, a --pin is only ever its characters" with scenarios
 
 const edited = "qu lp dj .'\nas _n tw om\nef hc ry i,\ng? v- kz bx\n"
 
-// Starts a run, and lets it get as far as waiting for its writing.
-fn start_waiting(options: Str) -> HostProcess {
-  waiting = start_command("- {options}")
-  scenarios.wait(1s)
-  waiting
-}
-
-fn finish(waiting: HostProcess) -> CommandResult {
-  waiting.type_text(chat)
-  waiting.close_input()
-  exit_code = waiting.wait_for_exit(1m) else panic("it's still running")
-  CommandResult { exit_code, stdout: waiting.stdout(), stderr: waiting.stderr() }
-}
-
 test "an edit that I make while it waits for the writing is kept" with scenarios {
   with_tool(() => {
     options = "--from mine.keys -g 0 -s 1"
@@ -426,11 +397,6 @@ test "an edit that I make while it waits for the writing is kept" with scenarios
     expect result.exit_code == 2 and result.stdout == stdout
     expect result.stderr.contains("can't save") and result.stderr.contains("changed")
   })
-}
-
-// None removes the file.
-fn set_file(name: Str, contents: Text?) {
-  if contents is some(text) { write_file(name, text) } else { scenarios.remove_file(name) }
 }
 
 test "a file is replaced only if it's gone, or holds the bytes that it began with" with scenarios {
@@ -488,9 +454,9 @@ test "of several runs on one file, only the first to finish saves" with scenario
 
 test "a disk that fails at the end of a save isn't said to have kept my layout" with scenarios {
   with_tool(() => {
-    stdout = run_command("in -g 2 -s 2 --save winner").stdout
+    stdout = run_command("pangram.txt -g 2 -s 2 --save winner").stdout
     scenarios.set_disk_fault(:error_after(1))
-    result = run_command("in -g 2 -s 2 --save mine.keys")
+    result = run_command("pangram.txt -g 2 -s 2 --save mine.keys")
     expect read_file("mine.keys") == read_file("winner")
     expect result.stderr == "keybreed: mine.keys was saved, but the disk reported an error\n"
     expect result.exit_code == 2 and result.stdout == stdout
@@ -588,12 +554,12 @@ test "on a sound disk, a run either saves or is refused before its writing is re
   with_tool(() => {
     write_file("keys/old/mine.keys", mine)
     (folder, is_folder) = each(folders)
-    name = each("new", "new/", "new/.", "in/")
+    name = each("new", "new/", "new/.", "pangram.txt/")
     files = scenarios.main_host().edit_disk(disk => (disk.files, disk.folders))
     waiting = start_waiting("-g 0 -p 2 --save {folder}{name}")
     if is_folder and name == "new" {
       expect finish(waiting).exit_code == 0
-      expect run_command("in -g 0 --from {folder}{name}").exit_code == 0
+      expect run_command("pangram.txt -g 0 --from {folder}{name}").exit_code == 0
     } else {
       expect waiting.exit_code() == 2 and waiting.stdout() == ""
       expect waiting.stderr().starts_with("keybreed: can't save: \"{folder}{name}\": ")

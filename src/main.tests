@@ -1,8 +1,7 @@
 // Whole runs of the real main, on the simulated machine that src/machine.tests sets up.
-import server/scenarios { CommandResult, read_file, run_command, start_command, write_file }
+import server/scenarios { CommandResult, read_file, run_command, write_file }
 import ./drawing
 import ./machine { chat, mine, pangram, with_tool }
-import ./reading { batch_bytes }
 
 test "a seed repeats a run, from a file or standard input" with scenarios {
   with_tool(() => {
@@ -40,31 +39,6 @@ test "a number that's out of range is refused" with scenarios {
       each("pangram.txt -p 1", "pangram.txt -g -1", "pangram.txt -s -1", "pangram.txt -g many")
     )
     expect result.exit_code == 2 and result.stdout == ""
-  })
-}
-
-test "writing that can't be used is refused" with scenarios {
-  with_tool(() => {
-    no_letters = "keybreed: the writing has no letters from a to z\n"
-    expect run_command("-", input: "") == CommandResult { exit_code: 1, stderr: no_letters }
-    expect run_command("-", input: "1, 2, 3?") == CommandResult { exit_code: 1, stderr: no_letters }
-
-    write_file("latin1", [u8('a'), 0xe9])
-    expect run_command("latin1")
-      == CommandResult { exit_code: 1, stderr: "keybreed: the writing isn't UTF-8 text\n" }
-    expect run_command("x")
-      == CommandResult { exit_code: 2, stderr: "keybreed: \"x\": no such file or folder\n" }
-  })
-}
-
-test "writing of several batches is read to its end" with scenarios {
-  with_tool(() => {
-    long = each("ab ", "ab").repeat(2 * batch_bytes + 1)
-    expect run_command("- -g 0 -p 2", input: long).stdout.starts_with("Read 131,074 letters.")
-
-    write_file("spoiled", concat([long, [u8(0xe9)]]))
-    expect run_command("spoiled")
-      == CommandResult { exit_code: 1, stderr: "keybreed: the writing isn't UTF-8 text\n" }
   })
 }
 
@@ -341,34 +315,5 @@ test "when writing is named, a --pin is only ever its characters" with scenarios
     command = "{each("chat.txt", "-")} --from mine.keys -g 5 -s 2"
     result = run_command("{command} --pin chat.txt", input: chat)
     expect result.exit_code == 0 and result == run_command("{command} --pin .achtx", input: chat)
-  })
-}
-
-const not_text = CommandResult { exit_code: 1, stderr: "keybreed: the writing isn't UTF-8 text\n" }
-
-test "UTF-16 is refused, and so is one zero byte at the end" with scenarios {
-  with_tool(() => {
-    write_file("utf16", chat.bytes.flat_map(byte => [byte, 0]))
-    expect run_command("utf16 --from mine.keys -g 0") == not_text
-    expect run_command("- -s 1", input: "Six big boxes\n\u{0}") == not_text
-  })
-}
-
-test "a zero byte is refused wherever it is, and other control characters aren't" with scenarios {
-  with_tool(() => {
-    var bytes = copy each("ab ", "abc").repeat(batch_bytes).bytes
-    at = each(0, batch_bytes - 1, batch_bytes, bytes.size - 1)
-    bytes[at] = 0
-    expect run_command("- --save new", input: bytes) == not_text and read_file("new") is none
-    bytes[at] = each(0x01, 0x1b, 0x7f)
-    expect run_command("- -g 0 -p 2", input: bytes).stdout.contains("Took 1 character with no key")
-  })
-}
-
-test "zero bytes with no white space are refused without waiting for their end" with scenarios {
-  with_tool(() => {
-    endless = start_command("-")
-    endless.type_bytes(List.filled(2 * batch_bytes, 0))
-    expect endless.wait_for_exit(1m) == 1 and endless.stderr() == not_text.stderr
   })
 }

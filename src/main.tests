@@ -1,7 +1,20 @@
-// Whole runs of the real main, on the simulated machine that src/machine.tests sets up.
+// Whole runs of the real main, on the simulated machine that src/machine.tests sets up. The tests
+// of the options, of reading and of saving are beside those modules.
 import server/scenarios { CommandResult, read_file, run_command, write_file }
 import ./drawing
-import ./machine { chat, mine, pangram, with_tool }
+import ./machine { mine, pangram, with_tool }
+
+// A progress table whose score never changes.
+fn level_table(generations: Size, step: Size, best: Int) -> Text {
+  var lines = "generation  best score\n"
+  for generation in 0..=generations by step {
+    lines.add("{generation.with_commas().pad_start(10)}{best.with_commas().pad_start(12)}\n")
+  }
+
+  lines
+}
+
+// Plain runs.
 
 test "a seed repeats a run, from a file or standard input" with scenarios {
   with_tool(() => {
@@ -33,26 +46,20 @@ test "characters with no key are reported" with scenarios {
   })
 }
 
-test "a number that's out of range is refused" with scenarios {
-  with_tool(() => {
-    result = run_command(
-      each("pangram.txt -p 1", "pangram.txt -g -1", "pangram.txt -s -1", "pangram.txt -g many")
-    )
-    expect result.exit_code == 2 and result.stdout == ""
-  })
-}
-
 test "with no file, a sample is made up" with scenarios {
   with_tool(() => {
     expect run_command("-g 0 -p 2").stdout.starts_with("Made up 100,")
   })
 }
 
+// A run from my layout.
+
 test "with no generations, my layout is just scored" with scenarios {
   with_tool(() => {
     write_file("loose", "\r\n  Uq\tLp  Dj .'\r\nAs ␣n Tw Om \r\n\r\nEf Hc Ry I,\r\nG? V- Kz Bx")
+    (name, seed) = each(("loose", 1), ("mine.keys", 2))
     stdout = """
-      Read 73 letters. The seed is 1.
+      Read 73 letters. The seed is {seed}.
       Took 2 characters with no key for spaces.
 
       generation  best score
@@ -87,9 +94,8 @@ test "with no generations, my layout is just scored" with scenarios {
       bring               1        7         1.4  ng: a jump of 2 rows
 
       """
-    expect run_command("chat.txt --from loose -g 0 -s 1") == CommandResult { exit_code: 0, stdout }
-    expect run_command("chat.txt --from mine.keys --pin chat.txt -g 0 -s 2")
-      == CommandResult { exit_code: 0, stdout: stdout.replace("seed is 1", "seed is 2") }
+    expect run_command("chat.txt --from {name} -g 0 -s {seed}")
+      == CommandResult { exit_code: 0, stdout }
   })
 }
 
@@ -151,32 +157,7 @@ test "limits that allow no exchange leave my layout as it is" with scenarios {
   })
 }
 
-test "wrong limits are refused" with scenarios {
-  with_tool(() => {
-    (options, message) = each(
-      ("--pin e", "--pin needs --from"),
-      ("--pin ''", "--pin needs --from"),
-      ("--moves 0", "--moves needs --from"),
-      ("--from mine.keys --pin e7", `--pin: "7" has no key`),
-      ("--from mine.keys --pin 'e t'", "--pin: the space is spelled _"),
-      ("--from mine.keys --moves -1", "--moves"),
-    )
-
-    result = run_command("pangram.txt {options} --save new")
-    expect result.exit_code == 2 and result.stdout == "" and result.stderr.contains(message)
-    expect read_file("new") is none
-  })
-}
-
-// A progress table whose score never changes.
-fn level_table(generations: Size, step: Size, best: Int) -> Text {
-  var lines = "generation  best score\n"
-  for generation in 0..=generations by step {
-    lines.add("{generation.with_commas().pad_start(10)}{best.with_commas().pad_start(12)}\n")
-  }
-
-  lines
-}
+// Fresh starts.
 
 test "fresh starts are counted with their layouts, and the first best wins a tie" with scenarios {
   with_tool(() => {
@@ -260,60 +241,5 @@ test "a winner from before the last fresh start is still drawn and saved" with s
     expect after.contains("\n\nStarted afresh 1 time.\nThe best of ")
     expect after.cut_text(" scores").1 == before.cut_text(" scores").1
     expect read_file("after") == read_file("before")
-  })
-}
-
-test "--restart is in the help, and has to be at least 1" with scenarios {
-  with_tool(() => {
-    expect run_command("--help").stdout.contains("--restart N")
-    result = run_command("chat.txt --restart {each("0", "-1", "1.5", "often", "''", "")}")
-    expect result.exit_code == 2 and result.stdout == "" and result.stderr.contains("--restart")
-  })
-}
-
-test "--pin doesn't swallow the name of my writing" with scenarios {
-  with_tool(() => {
-    result = run_command("--from mine.keys --pin chat.txt --save mine.keys -s 1")
-    expect read_file("mine.keys") == mine
-    expect result.exit_code == 2 and result.stdout == ""
-    expect result.stderr.contains("--pin") and result.stderr.contains("chat.txt")
-  })
-}
-
-// What a --pin value may be, and whether it's the name of a file.
-const pin_values: List<(Text, Bool)> = [
-  ("eta_", false),
-  ("", false),
-  (".", false),
-  ("keys", false),
-  ("e".repeat(300), false),
-  ("pangram.txt", true),
-  ("-e,t", true),
-  ("chat 2.txt", true),
-  ("keys/empty", true),
-]
-
-test "the sample is never bred on when a --pin names a file" with scenarios {
-  with_tool(() => {
-    for name in ["-e,t", "chat 2.txt"] { write_file(name, chat) }
-    write_file("keys/empty", "")
-    (value, is_file) = each(pin_values)
-    pins: Text = each("--pin '{value}'", "--pin='{value}' --pin a", "--pin a --pin '{value}'")
-    result = run_command("--from mine.keys {pins} -g 0 --save new")
-    if is_file {
-      expect result.exit_code == 2 and result.stdout == "" and read_file("new") is none
-      expect result.stderr.contains("--pin") and result.stderr.contains(value)
-      expect run_command(pins) == result
-    } else {
-      expect result.exit_code == 0 and result.stdout.starts_with("Made up ")
-    }
-  })
-}
-
-test "when writing is named, a --pin is only ever its characters" with scenarios {
-  with_tool(() => {
-    command = "{each("chat.txt", "-")} --from mine.keys -g 5 -s 2"
-    result = run_command("{command} --pin chat.txt", input: chat)
-    expect result.exit_code == 0 and result == run_command("{command} --pin .achtx", input: chat)
   })
 }

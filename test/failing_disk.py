@@ -1,21 +1,19 @@
 #!/usr/bin/env python3
 """Has the real system fail a save's syncs, by strace, and checks what's said of the file."""
-import os
 import shutil
 import subprocess
-import sys
 from pathlib import Path
 
-RUN = [os.environ["PROGRAM"], "-s", "2", "--save", "mine.keys"]
+from common import MINE, attempt, run, skip
+
+OPTIONS = ["-s", "2", "--save", "mine.keys"]
 STRACE = ["strace", "-o", "/dev/null"]
-MINE = "uq lp dj .'\nas _n tw om\nef hc ry i,\ng? v- kz bx\n"
 
 if not shutil.which("strace") or subprocess.run([*STRACE, "true"]).returncode != 0:
-    Path(os.environ["SKIP_FILE"]).write_text("it needs strace, and the right to use it")
-    sys.exit()
+    skip("it needs strace, and the right to use it")
 
 file = Path("mine.keys")
-shown = subprocess.run(RUN, capture_output=True, check=True).stdout
+shown = run(*OPTIONS)
 winner = file.read_text()
 assert winner.startswith("u' rm fj .b")
 
@@ -27,6 +25,6 @@ for error in ["EIO", "ENOSPC"]:
             (2, winner, "keybreed: mine.keys was saved, but the disk reported an error\n"),
         ]:
             file.write_text(before)
-            done = subprocess.run([*STRACE, "-e", f"inject=fsync:error={error}:when={sync}", *RUN], capture_output=True)
-            assert (done.returncode, done.stdout, file.read_text()) == (2, shown, after), done
-            assert message in done.stderr.decode(), done
+            result = attempt(*OPTIONS, under=[*STRACE, "-e", f"inject=fsync:error={error}:when={sync}"])
+            assert (result.exit_code, result.stdout, file.read_text()) == (2, shown, after), result
+            assert message in result.stderr, result

@@ -4,13 +4,10 @@
 The examples that are quick to run are in src/main.tests.
 """
 import os
-import subprocess
 import tempfile
 from pathlib import Path
 
-PROGRAM = os.path.abspath(os.environ["PROGRAM"])
-CHAT = "Back soon, Bob. My bus is six minutes away, at the stop. Can you bring the box of books? I'm in room 12.\n"
-MINE = "uq lp dj .'\nas _n tw om\nef hc ry i,\ng? v- kz bx\n"
+from common import CHAT, MINE, attempt
 
 PINNED = """\
 Read 73 letters. The seed is 3.
@@ -206,8 +203,8 @@ big                 1       10         3.3  bi: the little finger moves 1 row
 
 
 def check(options, expected, text="", exit_code=0):
-    done = subprocess.run([PROGRAM, *options.split()], input=text.encode(), stdout=subprocess.PIPE, timeout=100)
-    assert (done.returncode, done.stdout.decode()) == (exit_code, expected), f"{options}:\n{done.stdout.decode()}"
+    result = attempt(*options.split(), text=text)
+    assert (result.exit_code, result.stdout) == (exit_code, expected), f"{options}:\n{result.stdout}{result.stderr}"
 
 
 with tempfile.TemporaryDirectory() as folder:

@@ -5,24 +5,19 @@ The other tests run vector code a lane at a time. This one runs the real instruc
 them with a count that's written from README.md's rules.
 """
 import heapq
-import os
 import random
 import re
-import subprocess
 import tempfile
 from collections import Counter
 from fractions import Fraction
 from itertools import combinations, permutations
 from pathlib import Path
 
+from common import run
+
 CHARACTERS = "abcdefghijklmnopqrstuvwxyz .,'?-"
 FINGERS = ["index", "middle", "ring", "little"]
 ALPHABETICAL = {c: (i // 8, i % 8 // 2, i % 2) for i, c in enumerate(CHARACTERS)}
-
-
-def run(*arguments, text=""):
-    command = [os.environ["PROGRAM"], *arguments]
-    return subprocess.run(command, input=text.encode(), stdout=subprocess.PIPE, check=True).stdout.decode()
 
 
 def number(digits):

@@ -3,10 +3,7 @@
 
 The examples that are quick to run are in src/main.tests.
 """
-import os
-import subprocess
-
-CHAT = "Back soon, Bob. My bus is six minutes away, at the stop. Can you bring the box of books? I'm in room 12.\n"
+from common import CHAT, run
 
 NEVER_AFRESH = """\
 Read 73 letters. The seed is 5.
@@ -53,14 +50,8 @@ box                 1        3         1.0  bo: a jump of 1 row
 bring               1        5         1.0  br: a jump of 1 row
 """
 
-
-def run(options, text):
-    command = [os.environ["PROGRAM"], "-", *options.split()]
-    return subprocess.run(command, input=text.encode(), stdout=subprocess.PIPE, check=True, timeout=100).stdout.decode()
-
-
-assert run("-s 5 --restart 250", CHAT) == NEVER_AFRESH
+assert run(*"- -s 5 --restart 250".split(), text=CHAT) == NEVER_AFRESH
 
 # This would time out if each fresh start copied the writing.
-output = run("-s 1 -p 2 -g 200000 --restart 1", CHAT * 500_000)
+output = run(*"- -s 1 -p 2 -g 200000 --restart 1".split(), text=CHAT * 500_000)
 assert "Started afresh 199,999 times.\nThe best of 800,000 layouts" in output, output

@@ -4,9 +4,9 @@
 Each fingerprint is of all that the untuned program printed.
 """
 import hashlib
-import os
 import random
-import subprocess
+
+from common import run
 
 LETTERS = "eeeeeeeeeeeetttttttttaaaaaaaaoooooooiiiiiiinnnnnnnsssssshhhhhhrrrrrrddddllllcccuuummwwffggyyppbvkjxqz"
 ODD_WORDS = ["café", "Straße", "naïve", "don’t", "it's", "'tis", "1984", "well-known", "“so”", "—", "key\u00adboard"]
@@ -30,10 +30,9 @@ def prose(word_count):
 
 
 def check(fingerprint, text, options):
-    command = [os.environ["PROGRAM"], *options.split()]
-    output = subprocess.run(command, input=text.encode(), stdout=subprocess.PIPE, check=True).stdout
-    found = hashlib.sha256(output).hexdigest()[:12]
-    assert found == fingerprint, f"{options} printed {found}:\n{output.decode()}"
+    output = run(*options.split(), text=text)
+    found = hashlib.sha256(output.encode()).hexdigest()[:12]
+    assert found == fingerprint, f"{options} printed {found}:\n{output}"
 
 
 book = prose(300_000)

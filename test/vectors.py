@@ -5,21 +5,15 @@ A scorer that worked a byte at a time would give the same scores, so no other te
 program has a copy of it for each kind of processor. This reads those for AVX2 and AVX-512,
 whichever this machine has.
 """
-import os
 import platform
 import re
 import shutil
 import subprocess
-import sys
-from pathlib import Path
+
+from common import PROGRAM, skip
 
 JOBS = {"map": "vpermb|vpshufb", "compare": "vpsubb", "total": "vpdpbusd|vpmaddubsw|vpmaddwd"}
 ONE_BYTE_AT_A_TIME = r"pinsrb|pextrb|\bmov[sz]b"
-
-
-def skip(reason):
-    Path(os.environ["SKIP_FILE"]).write_text(reason)
-    sys.exit()
 
 
 def inner_loops(code):
@@ -42,7 +36,7 @@ def is_vector_scorer(loop):
 if (platform.system(), platform.machine()) != ("Linux", "x86_64") or not shutil.which("objdump"):
     skip("it needs x86-64 Linux and objdump")
 
-listing = subprocess.check_output(["objdump", "-d", "--no-show-raw-insn", os.environ["PROGRAM"]], text=True)
+listing = subprocess.check_output(["objdump", "-d", "--no-show-raw-insn", PROGRAM], text=True)
 if not re.search(r"#\w+_v3>:", listing):
     skip("a quick build has no vector code, so run `stet test --thorough --scripts`")
 

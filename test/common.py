@@ -1,4 +1,4 @@
-"""What the scripts share: their inputs, and the ways to run the built program and to skip."""
+"""What the scripts share: their inputs and outputs, and the ways to run the built program and to skip."""
 import os
 import subprocess
 import sys
@@ -6,6 +6,7 @@ from pathlib import Path
 from typing import NamedTuple
 
 PROGRAM = os.path.abspath(os.environ["PROGRAM"])
+EXAMPLES = Path(__file__).resolve().parent / "printed"
 CHAT = "Back soon, Bob. My bus is six minutes away, at the stop. Can you bring the box of books? I'm in room 12.\n"
 MINE = "uq lp dj .'\nas _n tw om\nef hc ry i,\ng? v- kz bx\n"
 
@@ -27,6 +28,11 @@ def run(*arguments, text=""):
     result = attempt(*arguments, text=text)
     assert result.exit_code == 0, (arguments, result)
     return result.stdout
+
+
+def printed(name):
+    """Returns all that one of the owner's examples has to print."""
+    return (EXAMPLES / f"{name}.txt").read_bytes().decode()
 
 
 def skip(reason):

@@ -243,3 +243,22 @@ test "a winner from before the last fresh start is still drawn and saved" with s
     expect read_file("after") == read_file("before")
   })
 }
+
+// A run with several faults.
+
+test "the options are blamed first, then --from, then --save, and then the writing" with scenarios {
+  with_tool(() => {
+    write_file("short.keys", mine[..36])
+    (command, exit_code, message) = each(
+      ("chat.txt --from short.keys --pin 'e t'", 2, "--pin: the space is spelled _"),
+      ("chat.txt --from short.keys --save nope/best.keys", 1, "fewer than four rows"),
+      ("- --save chat.txt", 2, "chat.txt isn't a layout"),
+      ("- -s 1", 1, "the writing has no letters"),
+    )
+
+    files = scenarios.main_host().edit_disk(disk => (disk.files, disk.folders))
+    result = run_command(command, input: "1, 2, 3?\n")
+    expect result.exit_code == exit_code and result.stdout == "" and result.stderr.contains(message)
+    expect scenarios.main_host().edit_disk(disk => (disk.files, disk.folders)) == files
+  })
+}

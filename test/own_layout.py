@@ -75,6 +75,21 @@ def a_layout_is_saved_in_a_subfolder_and_then_improved_there():
 
 
 @in_new_folder
+def a_layout_is_saved_in_an_empty_file_and_then_scores_other_writing():
+    characters = "\ufeff“Don’t,” said Zoë—it’s Æsop’s CAFÉ, Straße 42. The ﬁrst key\u00adboard…box!\r\n"
+    Path("odd.txt").write_bytes(characters.encode())
+    Path("empty.keys").touch()
+    expect("odd.txt --from mine.keys --save empty.keys -g 0 -s 1", printed("odd_characters"))
+    assert Path("empty.keys").read_text() == MINE
+
+    words = (
+        "'Tis a well-known pneumonoultramicroscopicsilicovolcanoconiosis, back to back, "
+        "as of the dogs' rock'n'roll.\n"
+    )
+    expect("- --from empty.keys -g 0 -s 2", printed("odd_words"), text=words)
+
+
+@in_new_folder
 def a_save_is_refused_where_no_layout_belongs():
     os.mkfifo("pipe")
     for name in ["chat.txt", "pipe", ".", "/dev/zero", "nope/best.keys", "nope/", "chat.txt/best.keys"]:

@@ -6,7 +6,7 @@ Each fingerprint is of all that the untuned program printed.
 import hashlib
 import random
 
-from common import run
+from common import printed, run
 
 LETTERS = "eeeeeeeeeeeetttttttttaaaaaaaaoooooooiiiiiiinnnnnnnsssssshhhhhhrrrrrrddddllllcccuuummwwffggyyppbvkjxqz"
 ODD_WORDS = ["café", "Straße", "naïve", "don’t", "it's", "'tis", "1984", "well-known", "“so”", "—", "key\u00adboard"]
@@ -44,3 +44,5 @@ check("46796666c3ed", "".join(book.split()), "- -s 5 -g 50")  # There's no white
 check("e106b4cce2be", "Съешь ещё этих булок, said Zoë. 東京\n" * 20_000, "- -s 6 -g 500")
 check("ebfa801f4a1c", "a", "- -s 7 -g 3000")  # There are fewer scores than the population has room for.
 check("ed4b13e2a41c", "", "-s 8 -g 2000")
+
+assert run("-s", "1") == printed("default_run")

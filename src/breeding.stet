@@ -2,8 +2,7 @@
 // of the parents and children together live on.
 import parallel
 import random { Rng }
-import ./brood
-import ./brood { Brood, Candidate }
+import ./brood { Brood, Candidate, matings_per_lane, max_brood_size, roll_count }
 import ./comfort
 import ./digest
 import ./layout { Layout }
@@ -176,7 +175,7 @@ pub fn Population.advance_by(edit self, generations: Size, edit rng: Rng) {
       // The square root balances the cost of each look against the work that a change wastes.
       ahead = min(left, (32 * settled.isqrt()).ceil_div(@size))
       quiet = @count_hopeless(ahead * @size, rng) / @size
-      leaps.skip(edit rng, quiet * @size * brood.roll_count)
+      leaps.skip(edit rng, quiet * @size * roll_count)
       @tried_count += quiet * @size
       left -= quiet
       if quiet == ahead { continue }
@@ -193,7 +192,7 @@ const part_count = 4
 // Scores the next `limit` children of these members on several cores, and returns how many come
 // before the first that might live on.
 fn Population.count_hopeless(self, limit: Size, rng: Rng) -> Size {
-  lane_size = limit.ceil_div(part_count * lane_count).round_up(brood.per_lane)
+  lane_size = limit.ceil_div(part_count * lane_count).round_up(matings_per_lane)
   firsts = parallel.filled_by(
     part_count,
     part => @first_hopeful(rng, part * lane_count * lane_size, lane_size) else limit,
@@ -206,13 +205,13 @@ fn Population.count_hopeless(self, limit: Size, rng: Rng) -> Size {
 // first that might live on, or of an earlier one if the draws can't be trusted.
 fn Population.first_hopeful(self, rng: Rng, start: Size, lane_size: Size) -> Size? {
   var draws = [Size(0); lane_count]
-  for lane, edit count in draws { count = (start + lane * lane_size) * brood.roll_count }
-  var lanes = Lanes(rng, draws), litter = Brood {}, first: Size? = none
-  for born in 0..lane_size by brood.per_lane {
-    if not litter.draw_lanes(@members.size, edit lanes) { return start }
-    litter.score(@members, @writing.passages)
-    for i in 0..brood.max_size {
-      if @is_hopeful(litter, i) {
+  for lane, edit count in draws { count = (start + lane * lane_size) * roll_count }
+  var lanes = Lanes(rng, draws), brood = Brood {}, first: Size? = none
+  for born in 0..lane_size by matings_per_lane {
+    if not brood.draw_lanes(@members.size, edit lanes) { return start }
+    brood.score(@members, @writing.passages)
+    for i in 0..max_brood_size {
+      if @is_hopeful(brood, i) {
         number = start + i % lane_count * lane_size + born + i / lane_count
         first = min(first else number, number)
       }
@@ -224,10 +223,10 @@ fn Population.first_hopeful(self, rng: Rng, start: Size, lane_size: Size) -> Siz
 
 // Scores a generation of children, and returns the few that might live on.
 fn Population.find_newcomers(self, edit rng: Rng) -> List<Layout> {
-  var newcomers = List<Layout>(), litter = Brood {}
-  for born in 0..@size by brood.max_size {
-    litter.draw(min(@size - born, brood.max_size), @members.size, edit rng)
-    @screen(edit litter, edit newcomers)
+  var newcomers = List<Layout>(), brood = Brood {}
+  for born in 0..@size by max_brood_size {
+    brood.draw(min(@size - born, max_brood_size), @members.size, edit rng)
+    @screen(edit brood, edit newcomers)
   }
 
   newcomers
@@ -241,11 +240,11 @@ fn Population.find_allowed_newcomers(self, edit scout: Scout, edit rng: Rng) -> 
   claim every layout in result { scout.origin.allows(layout) }
   claim scout.origin == old scout.origin
 
-  var newcomers = List<Layout>(), litter = Brood {}
+  var newcomers = List<Layout>(), brood = Brood {}
   for born in 0..@size {
     child = if (@tried_count + born) % mating_interval == 0 {
-      litter.draw(1, @members.size, edit rng)
-      var layout = litter.mating(0).child(@members)
+      brood.draw(1, @members.size, edit rng)
+      var layout = brood.mating(0).child(@members)
       scout.origin.restrain(edit layout, edit rng)
       Candidate { layout, score: score(layout, @writing) }
     } else {
@@ -258,21 +257,21 @@ fn Population.find_allowed_newcomers(self, edit scout: Scout, edit rng: Rng) -> 
   newcomers
 }
 
-fn Population.screen(self, edit litter: Brood, edit newcomers: List<Layout>) {
+fn Population.screen(self, edit brood: Brood, edit newcomers: List<Layout>) {
   // Every child that might live on is made.
-  claim every i in 0..litter.size {
-    strokes = litter.mating(i).strokes(@members)
+  claim every i in 0..brood.size {
+    strokes = brood.mating(i).strokes(@members)
     if @has_room_for(comfort.plain_count(strokes, @writing.typed())) {
       any layout in newcomers { layout.strokes == strokes }
     }
   }
 
   claim (old newcomers).is_prefix_of(newcomers)
-  claim litter.size == old litter.size and litter.rolls == old litter.rolls
+  claim brood.size == old brood.size and brood.rolls == old brood.rolls
 
-  litter.score(@members, @writing.passages)
-  for i in 0..litter.size {
-    if @is_hopeful(litter, i) { newcomers.push(litter.mating(i).child(@members)) }
+  brood.score(@members, @writing.passages)
+  for i in 0..brood.size {
+    if @is_hopeful(brood, i) { newcomers.push(brood.mating(i).child(@members)) }
   }
 }
 
@@ -283,11 +282,11 @@ spec fn Population.has_room_for(self, total: Int) -> Bool {
 }
 
 // Every child is screened here, and only made if it passes.
-inline fn Population.is_hopeful(self, litter: Brood, i: Size) -> Bool {
-  spec strokes = litter.mating(i).strokes(@members)
+inline fn Population.is_hopeful(self, brood: Brood, i: Size) -> Bool {
+  spec strokes = brood.mating(i).strokes(@members)
   spec true_total = comfort.plain_count(strokes, @writing.typed())
-  proved require i < litter.size and litter.mating(i) returns _
-  proved require litter.scores[i] == digest.charge(strokes, @writing.passages)
+  proved require i < brood.size and brood.mating(i) returns _
+  proved require brood.scores[i] == digest.charge(strokes, @writing.passages)
 
   // It goes by the plain count for the layout that the child would become.
   claim result == @has_room_for(true_total)
@@ -295,7 +294,7 @@ inline fn Population.is_hopeful(self, litter: Brood, i: Size) -> Bool {
   // So a child that would be the best so far is never passed over.
   claim if true_total < true_score(@members[0].layout, @writing) { result }
 
-  @would_keep(litter.scores[i])
+  @would_keep(brood.scores[i])
 }
 
 inline fn Population.would_keep(self, total: Int) -> Bool {

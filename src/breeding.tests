@@ -49,7 +49,7 @@ fn Population.plain_advance(edit self, edit rng: Rng) {
   @tried_count += @size
 }
 
-type SomeLayouts = Size where 2 <= it <= 2 * brood.max_size + 5
+type SomeLayouts = Size where 2 <= it <= 2 * max_brood_size + 5
 
 test "the same layouts live on as when every child is made" (
   seed: u32,

@@ -68,20 +68,20 @@ inline fn each_roll(member_count: Size, f: fn(Roll, Size)) {
   f(8, variation.roll_bounds[4])
 }
 
-pub const max_size = 32
-pub type BroodSize = Int where 0 <= it <= max_size
+pub const max_brood_size = 32
+pub type BroodSize = Int where 0 <= it <= max_brood_size
 
 // Each array has a column for each child, and only the first `size` of them count.
 pub data Brood {
   size: BroodSize = 0,
-  rolls: [[Size; max_size]; roll_count] = [[0; max_size]; roll_count],
-  children: [Strokes; max_size] = [[0; alphabet.size]; max_size],
-  scores: [Int; max_size] = [0; max_size],
+  rolls: [[Size; max_brood_size]; roll_count] = [[0; max_brood_size]; roll_count],
+  children: [Strokes; max_brood_size] = [[0; alphabet.size]; max_brood_size],
+  scores: [Int; max_brood_size] = [0; max_brood_size],
 }
 
 // Each parent is the better of two members that are picked at random.
 pub inline fn Brood.mating(self, i: Size) -> Mating {
-  require i < max_size
+  require i < max_brood_size
 
   Mating {
     mother: min(@rolls[0][i], @rolls[1][i]),
@@ -105,18 +105,18 @@ pub simd fn Brood.draw(edit self, size: BroodSize, member_count: Size, edit rng:
 }
 
 // The matings that a whole brood takes from each lane.
-pub const per_lane = max_size / lane_count
+pub const matings_per_lane = max_brood_size / lane_count
 
 // Mating i comes from lane `i % lane_count`. Returns false, rarely, if the matings may not be the
 // ones that `draw` would give.
 pub simd fn Brood.draw_lanes(edit self, member_count: Size, edit lanes: Lanes) -> Bool {
   require member_count > 0
-  claim if result { @size == max_size }
+  claim if result { @size == max_brood_size }
 
   simd512.enable()
   members = u32.of(member_count) else return false
   var local = lanes
-  for turn in 0..per_lane {
+  for turn in 0..matings_per_lane {
     each_roll(members, (roll, bound) => {
       row = local.below(u32(bound))
       for lane in 0..lane_count { @rolls[roll][turn * lane_count + lane] = row[lane] }
@@ -124,7 +124,7 @@ pub simd fn Brood.draw_lanes(edit self, member_count: Size, edit lanes: Lanes) -
   }
 
   lanes = local
-  @size = max_size
+  @size = max_brood_size
   lanes.is_exact()
 }
 

@@ -9,51 +9,42 @@ import ./layout { Layout }
 import ./leaps
 import ./leaps { Lanes, lane_count }
 import ./origin { Origin }
+import ./ranking { PopulationSize, Ranking }
 import ./score { score, true_score }
 import ./scout { Scout }
 import ./variation
 import ./writing { Writing }
 
-pub type PopulationSize = Int where it >= 2
-
 pub type Population {
   pub readonly writing: Writing,
   scout: Scout?,  // There's one when breeding from the user's layout.
-  pub readonly size: PopulationSize,
-  members: List<Candidate>,       // The most comfortable come first.
+  ranking: Ranking,
   pub readonly tried_count: Int,  // The layouts that have been scored so far.
   changed_at: Int,                // What `tried_count` was after the members last changed.
-} where members.size > 0
+}
   // Each member's score is its own.
-  claim every member in @members { member.score == true_score(member.layout, @writing) }
-  claim are_ranked(@members) and @members.size <= @size
-  claim every member in @members { is_allowed(member.layout, @scout?.origin) }
+  claim every member in @ranking.members { member.score == true_score(member.layout, @writing) }
+  claim every member in @ranking.members { is_allowed(member.layout, @scout?.origin) }
   // The user's layout is the best until another scores strictly lower.
   claim if @scout?.origin is some(origin) {
-    @members[0].layout == origin.layout or @members[0].score < true_score(origin.layout, @writing)
+    @ranking.members[0].layout == origin.layout
+      or @ranking.members[0].score < true_score(origin.layout, @writing)
   }
 
 spec fn is_allowed(layout: Layout, origin: Origin?) -> Bool {
   if origin is some(limits) { limits.allows(layout) } else { true }
 }
 
-// The most comfortable come first, and no two have the same score.
-spec fn are_ranked(members: [Candidate]) -> Bool {
-  every later in 0..members.size {
-    every earlier in 0..later { members[earlier].score < members[later].score }
-  }
-}
-
 // Starts from the alphabetical layout and some shuffled ones.
 pub fn Population.new(take writing: Writing, size: PopulationSize, edit rng: Rng) -> Population {
   claim identical(result.writing, old writing) and result.origin() is none
   claim result.best().score <= true_score(Layout.alphabetical(), result.writing)
-  claim result.size == size and result.tried_count == size
+  claim result.size() == size and result.tried_count == size
 
   var layouts: List<Layout> = [Layout.alphabetical()]
   for _ in 1..size { layouts.push(variation.shuffled(edit rng)) }
-  members = survivors(judge(layouts, writing), size)
-  Population { writing, scout: none, size, members, tried_count: size, changed_at: size }
+  ranking = Ranking(layouts, writing, size)
+  Population { writing, scout: none, ranking, tried_count: size, changed_at: size }
 }
 
 // Starts from the user's layout alone.
@@ -63,26 +54,28 @@ pub fn Population.from_origin(
   origin: Origin,
 ) -> Population {
   claim identical(result.writing, old writing) and result.origin() == origin
-  claim result.size == size and result.tried_count == 1
+  claim result.size() == size and result.tried_count == 1
 
-  members = judge([origin.layout], writing)
-  Population { writing, scout: Scout(origin), size, members, tried_count: 1, changed_at: 1 }
+  ranking = Ranking([origin.layout], writing, size)
+  Population { writing, scout: Scout(origin), ranking, tried_count: 1, changed_at: 1 }
 }
 
 // Makes a new generation 0. It has to be given the writing, which is too large to copy.
 pub fn Population.afresh(take self, edit rng: Rng) -> Population {
   claim identical(result.writing, old @writing) and result.origin() == (old self).origin()
-  claim result.size == old @size and result.tried_count == result.first_size()
+  claim result.size() == (old self).size() and result.tried_count == result.first_size()
 
   // With an origin, nothing but the user's layout is left to be a parent.
   claim if result.scout is some(fresh) {
     identical(fresh, Scout(fresh.origin))
-      and result.members.size == 1
-      and result.members[0].layout == fresh.origin.layout
+      and result.ranking.members.size == 1
+      and result.ranking.members[0].layout == fresh.origin.layout
   }
 
+  size = @size()
+
   // Taking it apart frees the old members before the new ones are made.
-  Population { writing, scout, size, .. } = take self
+  Population { writing, scout, .. } = take self
   match scout?.origin {
     some(origin) => Population.from_origin(writing, size, origin)
     none => Population(writing, size, edit rng)
@@ -91,7 +84,9 @@ pub fn Population.afresh(take self, edit rng: Rng) -> Population {
 
 // Nothing that a population has bred makes any difference to its fresh start.
 pub fn fresh_start_forgets(take a: Population, take b: Population, rng: Rng) -> ProofOnly<Bool> {
-  proved require identical(a.writing, b.writing) and a.size == b.size and a.origin() == b.origin()
+  proved require identical(a.writing, b.writing)
+    and a.size() == b.size()
+    and a.origin() == b.origin()
   claim result
 
   var a_rng = rng, b_rng = rng
@@ -101,23 +96,27 @@ pub fn fresh_start_forgets(take a: Population, take b: Population, rng: Rng) -> 
 
 // How many layouts generation 0 tries.
 pub spec fn Population.first_size(self) -> Int {
-  if @origin() is none { @size } else { 1 }
+  if @origin() is none { @size() } else { 1 }
 }
+
+// How many children a generation has, and how many layouts may live on.
+pub fn Population.size(self) -> PopulationSize { @ranking.capacity }
 
 pub fn Population.origin(self) -> Origin? { @scout?.origin }
 
 pub fn Population.best(self) -> Candidate {
   claim result.score == true_score(result.layout, @writing)
-  claim @members.has(result) and every member in @members { result.score <= member.score }
+  claim @ranking.members.has(result)
+    and every member in @ranking.members { result.score <= member.score }
 
-  @members[0]
+  @ranking.members[0]
 }
 
 pub fn Population.advance(edit self, edit rng: Rng) {
   // The best layout never gets worse, on the same writing.
   claim true_score(@best().layout, @writing) <= true_score((old self).best().layout, old @writing)
   claim identical(@writing, old @writing) and @origin() == (old self).origin()
-  claim @size == old @size and @tried_count == old @tried_count + @size
+  claim @size() == (old self).size() and @tried_count == old @tried_count + @size()
 
   newcomers = if @scout is some(before) {
     var scout = before
@@ -128,30 +127,10 @@ pub fn Population.advance(edit self, edit rng: Rng) {
     @find_newcomers(edit rng)
   }
 
-  @tried_count += @size
+  @tried_count += @size()
   if newcomers.is_empty() { return }
   @changed_at = @tried_count
-  if newcomers.size > max_insertions {
-    @members = survivors(@members + judge(newcomers, @writing), @size)
-  } else {
-    for layout in newcomers { @admit(layout) }
-  }
-}
-
-// With more newcomers than this, it's quicker to sort them in.
-const max_insertions = 16
-
-// Does what `survivors` would with one more candidate.
-fn Population.admit(edit self, layout: Layout) {
-  proved require is_allowed(layout, @origin())
-  claim @members[0].score == min((old @members)[0].score, true_score(layout, @writing))
-  claim identical(@writing, old @writing) and @origin() == (old self).origin()
-
-  newcomer = Candidate { layout, score: score(layout, @writing) }
-  at = @members.find_where(member => member.score >= newcomer.score) else @members.size
-  if at < @members.size and @members[at].score == newcomer.score { return }
-  @members.insert(at, newcomer)
-  @members.truncate(@size)
+  @ranking.admit_all(newcomers, @writing)
 }
 
 // Looking ahead pays once this many children in a row have changed nothing.
@@ -164,19 +143,19 @@ pub fn Population.advance_by(edit self, generations: Size, edit rng: Rng) {
   // The best layout never gets worse, on the same writing.
   claim true_score(@best().layout, @writing) <= true_score((old self).best().layout, old @writing)
   claim identical(@writing, old @writing) and @origin() == (old self).origin()
-  claim @size == old @size and @tried_count == old @tried_count + generations * @size
+  claim @size() == (old self).size() and @tried_count == old @tried_count + generations * @size()
 
   var left = generations
   while left > 0 {
-    invariant @tried_count == old @tried_count + (generations - left) * @size
+    invariant @tried_count == old @tried_count + (generations - left) * @size()
 
     settled = @tried_count - @changed_at
     if settled >= min_settled and @scout is none {
       // The square root balances the cost of each look against the work that a change wastes.
-      ahead = min(left, (32 * settled.isqrt()).ceil_div(@size))
-      quiet = @count_hopeless(ahead * @size, rng) / @size
-      leaps.skip(edit rng, quiet * @size * roll_count)
-      @tried_count += quiet * @size
+      ahead = min(left, (32 * settled.isqrt()).ceil_div(@size()))
+      quiet = @count_hopeless(ahead * @size(), rng) / @size()
+      leaps.skip(edit rng, quiet * @size() * roll_count)
+      @tried_count += quiet * @size()
       left -= quiet
       if quiet == ahead { continue }
     }
@@ -208,8 +187,8 @@ fn Population.first_hopeful(self, rng: Rng, start: Size, lane_size: Size) -> Siz
   for lane, edit count in draws { count = (start + lane * lane_size) * roll_count }
   var lanes = Lanes(rng, draws), brood = Brood {}, first: Size? = none
   for born in 0..lane_size by matings_per_lane {
-    if not brood.draw_lanes(@members.size, edit lanes) { return start }
-    brood.score(@members, @writing.passages)
+    if not brood.draw_lanes(@ranking.members.size, edit lanes) { return start }
+    brood.score(@ranking.members, @writing.passages)
     for i in 0..max_brood_size {
       if @is_hopeful(brood, i) {
         number = start + i % lane_count * lane_size + born + i / lane_count
@@ -224,8 +203,8 @@ fn Population.first_hopeful(self, rng: Rng, start: Size, lane_size: Size) -> Siz
 // Scores a generation of children, and returns the few that might live on.
 fn Population.find_newcomers(self, edit rng: Rng) -> List<Layout> {
   var newcomers = List<Layout>(), brood = Brood {}
-  for born in 0..@size by max_brood_size {
-    brood.draw(min(@size - born, max_brood_size), @members.size, edit rng)
+  for born in 0..@size() by max_brood_size {
+    brood.draw(min(@size() - born, max_brood_size), @ranking.members.size, edit rng)
     @screen(edit brood, edit newcomers)
   }
 
@@ -241,17 +220,17 @@ fn Population.find_allowed_newcomers(self, edit scout: Scout, edit rng: Rng) -> 
   claim scout.origin == old scout.origin
 
   var newcomers = List<Layout>(), brood = Brood {}
-  for born in 0..@size {
+  for born in 0..@size() {
     child = if (@tried_count + born) % mating_interval == 0 {
-      brood.draw(1, @members.size, edit rng)
-      var layout = brood.mating(0).child(@members)
+      brood.draw(1, @ranking.members.size, edit rng)
+      var layout = brood.mating(0).child(@ranking.members)
       scout.origin.restrain(edit layout, edit rng)
       Candidate { layout, score: score(layout, @writing) }
     } else {
       scout.next_child(@writing, edit rng)
     }
 
-    if @would_keep(child.score) { newcomers.push(child.layout) }
+    if @ranking.would_keep(child.score) { newcomers.push(child.layout) }
   }
 
   newcomers
@@ -260,8 +239,8 @@ fn Population.find_allowed_newcomers(self, edit scout: Scout, edit rng: Rng) -> 
 fn Population.screen(self, edit brood: Brood, edit newcomers: List<Layout>) {
   // Every child that might live on is made.
   claim every i in 0..brood.size {
-    strokes = brood.mating(i).strokes(@members)
-    if @has_room_for(comfort.plain_count(strokes, @writing.typed())) {
+    strokes = brood.mating(i).strokes(@ranking.members)
+    if @ranking.has_room_for(comfort.plain_count(strokes, @writing.typed())) {
       any layout in newcomers { layout.strokes == strokes }
     }
   }
@@ -269,58 +248,24 @@ fn Population.screen(self, edit brood: Brood, edit newcomers: List<Layout>) {
   claim (old newcomers).is_prefix_of(newcomers)
   claim brood.size == old brood.size and brood.rolls == old brood.rolls
 
-  brood.score(@members, @writing.passages)
+  brood.score(@ranking.members, @writing.passages)
   for i in 0..brood.size {
-    if @is_hopeful(brood, i) { newcomers.push(brood.mating(i).child(@members)) }
+    if @is_hopeful(brood, i) { newcomers.push(brood.mating(i).child(@ranking.members)) }
   }
-}
-
-// Whether a child with this score would survive, if it were the only one.
-spec fn Population.has_room_for(self, total: Int) -> Bool {
-  @members.count(member => member.score < total) < @size
-    and every member in @members { member.score != total }
 }
 
 // Every child is screened here, and only made if it passes.
 inline fn Population.is_hopeful(self, brood: Brood, i: Size) -> Bool {
-  spec strokes = brood.mating(i).strokes(@members)
+  spec strokes = brood.mating(i).strokes(@ranking.members)
   spec true_total = comfort.plain_count(strokes, @writing.typed())
   proved require i < brood.size and brood.mating(i) returns _
   proved require brood.scores[i] == digest.charge(strokes, @writing.passages)
 
   // It goes by the plain count for the layout that the child would become.
-  claim result == @has_room_for(true_total)
+  claim result == @ranking.has_room_for(true_total)
 
   // So a child that would be the best so far is never passed over.
-  claim if true_total < true_score(@members[0].layout, @writing) { result }
+  claim if true_total < true_score(@ranking.members[0].layout, @writing) { result }
 
-  @would_keep(brood.scores[i])
-}
-
-inline fn Population.would_keep(self, total: Int) -> Bool {
-  claim result == @has_room_for(total)
-
-  if @members.size >= @size and total >= @members[@members.size - 1].score { return false }
-  at = @members.partition_point(member => member.score < total)
-  at == @members.size or @members[at].score != total
-}
-
-fn judge(layouts: [Layout], writing: Writing) -> List<Candidate> {
-  layouts.map(layout => Candidate { layout, score: score(layout, writing) })
-}
-
-// Keeps only the oldest of those with the same score, so that copies can't crowd out the rest.
-fn survivors(take candidates: List<Candidate>, size: PopulationSize) -> List<Candidate> {
-  claim every candidate in old candidates { result.size > 0 and result[0].score <= candidate.score }
-  claim every survivor in result { (old candidates).has(survivor) }
-  claim if (old candidates).first() is some(oldest) {
-    result[0] == oldest or result[0].score < oldest.score
-  }
-
-  claim are_ranked(result) and result.size <= size
-
-  candidates.sort_by_int(candidate => candidate.score)
-  candidates.dedup_by(candidate => candidate.score)
-  candidates.truncate(size)
-  candidates
+  @ranking.would_keep(brood.scores[i])
 }

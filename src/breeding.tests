@@ -20,7 +20,7 @@ test "by a plain count, the best layout never gets worse" (
     best = population.best()
     expect best.score == comfort.plain_score(best.layout, population.writing.symbols())
     expect best.score <= last
-    expect population.members.size <= size
+    expect population.ranking.members.size <= size
     expect population.tried_count == size * (generation + 1)
     last = best.score
   }
@@ -28,10 +28,11 @@ test "by a plain count, the best layout never gets worse" (
 
 // A generation the plain way, in which every child is made and sorted in among the members.
 fn Population.plain_advance(edit self, edit rng: Rng) {
+  members = @ranking.members
   var children = List<Layout>()
-  for _ in 0..@size {
-    mother = @members[min(rng.below(@members.size), rng.below(@members.size))].layout
-    father = @members[min(rng.below(@members.size), rng.below(@members.size))].layout
+  for _ in 0..@size() {
+    mother = members[min(rng.below(members.size), rng.below(members.size))].layout
+    father = members[min(rng.below(members.size), rng.below(members.size))].layout
     fingers = [Finger.all[rng.below(4)], Finger.all[rng.below(4)]]
     a = Stroke(rng.below(32))
     b = Stroke((a + rng.between(1, 31)) % 32)
@@ -45,8 +46,8 @@ fn Population.plain_advance(edit self, edit rng: Rng) {
     children.push(Variation { fingers, mutation: Mutation { part, a, b } }.child(mother, father))
   }
 
-  @members = survivors(@members + judge(children, @writing), @size)
-  @tried_count += @size
+  @ranking = Ranking(members.map(member => member.layout) + children, @writing, @size())
+  @tried_count += @size()
 }
 
 type SomeLayouts = Size where 2 <= it <= 2 * max_brood_size + 5
@@ -62,7 +63,7 @@ test "the same layouts live on as when every child is made" (
   for _ in 0..4 {
     population.advance(edit rng)
     plain.plain_advance(edit plain_rng)
-    expect population.members == plain.members
+    expect population.ranking.members == plain.ranking.members
   }
 
   expect rng.next() == plain_rng.next()
@@ -72,7 +73,7 @@ fn expect_plain_after(take population: Population, generations: Size, take rng: 
   var plain = copy population, plain_rng = copy rng
   population.advance_by(generations, edit rng)
   for _ in 0..generations { plain.plain_advance(edit plain_rng) }
-  expect population.members == plain.members
+  expect population.ranking.members == plain.ranking.members
   expect population.tried_count == plain.tried_count
   expect rng.next() == plain_rng.next()
 }
@@ -91,7 +92,7 @@ test "looking ahead skips no generation that changes the members" (seed: u32, si
 test "a run that settles by itself ends as the plain one does" {
   var rng = random.new(1)
   var population = Population(Writing("tea"), each(3, 32, 33), edit rng)
-  expect_plain_after(population, 4000 / population.size, rng)
+  expect_plain_after(population, 4000 / population.size(), rng)
 }
 
 test "looking ahead gives way when the generator turns a draw down" {
@@ -120,12 +121,6 @@ test "breeding does better than trying as many layouts at random" {
   expect bred_score(pangram, 60) < at_random * 9 / 10
 }
 
-test "the survivors are the best, with no score repeated" {
-  candidates =
-    [5, 3, 9, 3, 7, 5].map(total => Candidate { layout: Layout.alphabetical(), score: total })
-  expect survivors(candidates, 3).map(candidate => candidate.score) == [3, 5, 7]
-}
-
 test "from an origin, every member obeys the limits, and the best never gets worse" (
   seed: u32,
   size: FewLayouts,
@@ -140,13 +135,13 @@ test "from an origin, every member obeys the limits, and the best never gets wor
   typed = writing.symbols()
   var population = Population.from_origin(writing, size, origin)
   var last = Candidate { layout: mine, score: comfort.plain_score(mine, typed) }
-  expect population.members == [last]
+  expect population.ranking.members == [last]
   for generation in 1..=4 {
     population.advance(edit rng)
     expect population.tried_count == 1 + generation * size
     expect population.best() == last or population.best().score < last.score
     last = population.best()
-    for member in population.members {
+    for member in population.ranking.members {
       layout = member.layout
       moved = mine.symbols.filter(symbol => layout.strokes[symbol] != mine.strokes[symbol])
       expect member.score == comfort.plain_score(layout, typed)
@@ -172,9 +167,10 @@ test "a fresh start keeps no member, and nothing of the scout's line" (
   own.advance_by(3, edit rng)
 
   var same_rng = copy rng
-  expect shuffled.afresh(edit rng).members == Population(writing, size, edit same_rng).members
+  expect shuffled.afresh(edit rng).ranking.members
+    == Population(writing, size, edit same_rng).ranking.members
 
   fresh = own.afresh(edit rng)
-  expect fresh.members.map(member => member.layout) == [origin.layout]
+  expect fresh.ranking.members.map(member => member.layout) == [origin.layout]
   expect own.scout != Scout(origin) and fresh.scout == Scout(origin)
 }

@@ -80,7 +80,7 @@ fn breed(edit run: Run, generations: Size, edit rng: Rng) {
   claim identical(run.population.writing, old run.population.writing)
   claim run.population.origin() == (old run).population.origin()
   claim run.generation == generations and run.restart_interval == old run.restart_interval
-  claim run.population.size == old run.population.size
+  claim run.population.size() == (old run).population.size()
 
   columns = progress.Columns(generations, run.best.score)
   Console.print("\n{columns.heading()}")
@@ -123,7 +123,7 @@ fn main() -> u8 {
     last read_options() returned (given, _)
       and bred.generation == given.generations
       and bred.restart_interval == given.restart
-      and bred.population.size == given.population
+      and bred.population.size() == given.population
   }
 
   // What's saved spells the winner, so it reads back as the keyboard that's drawn.

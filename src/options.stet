@@ -3,9 +3,9 @@ import cli
 import io
 import system
 import ./alphabet
-import ./breeding { PopulationSize }
 import ./layout_file
 import ./origin { MoveCount, Pins }
+import ./ranking { PopulationSize }
 import ./run { RestartInterval }
 
 // Breeds a layout for a sixteen-key keyboard that suits your writing.

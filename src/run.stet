@@ -32,11 +32,11 @@ pub type Run {
     }
   // The count has each generation's children, and each start's first layouts.
   claim @earlier_tried_count + @population.tried_count
-    == @generation * @population.size + (@restart_count + 1) * @population.first_size()
+    == @generation * @population.size() + (@restart_count + 1) * @population.first_size()
   // The population has only bred since the last fresh start.
   claim @population.tried_count
     == @population.first_size()
-      + (@generation - @restart_count * (@restart_interval else 0)) * @population.size
+      + (@generation - @restart_count * (@restart_interval else 0)) * @population.size()
 
 pub fn Run.new(take population: Population, restart_interval: RestartInterval?) -> Run {
   proved require population.tried_count == population.first_size()
@@ -46,7 +46,7 @@ pub fn Run.new(take population: Population, restart_interval: RestartInterval?) 
 }
 
 pub fn Run.tried_count(self) -> Int {
-  claim result == @generation * @population.size + (@restart_count + 1) * @population.first_size()
+  claim result == @generation * @population.size() + (@restart_count + 1) * @population.first_size()
 
   @earlier_tried_count + @population.tried_count
 }
@@ -57,7 +57,7 @@ pub fn Run.advance_by(edit self, generations: Size, edit rng: Rng) {
   claim @best == old @best or @best.score < old @best.score
   claim identical(@population.writing, old @population.writing)
   claim @population.origin() == (old @population).origin()
-    and @population.size == old @population.size
+    and @population.size() == (old @population).size()
   claim @generation == old @generation + generations and @restart_interval == old @restart_interval
 
   // No population is dropped with a layout that beats the one that's remembered.

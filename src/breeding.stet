@@ -3,11 +3,10 @@
 import parallel
 import random { Rng }
 import ./brood { Brood, Candidate, matings_per_lane, max_brood_size, roll_count }
-import ./comfort
-import ./digest
 import ./layout { Layout }
 import ./leaps
 import ./leaps { Lanes, lane_count }
+import ./newcomers { find_allowed_newcomers, find_newcomers, is_hopeful }
 import ./origin { Origin }
 import ./ranking { PopulationSize, Ranking }
 import ./score { score, true_score }
@@ -118,13 +117,10 @@ pub fn Population.advance(edit self, edit rng: Rng) {
   claim identical(@writing, old @writing) and @origin() == (old self).origin()
   claim @size() == (old self).size() and @tried_count == old @tried_count + @size()
 
-  newcomers = if @scout is some(before) {
-    var scout = before
-    allowed = @find_allowed_newcomers(edit scout, edit rng)
-    @scout = scout
-    allowed
+  newcomers = if edit @scout is some(scout) {
+    find_allowed_newcomers(@ranking, @writing, @tried_count, edit scout, edit rng)
   } else {
-    @find_newcomers(edit rng)
+    find_newcomers(@ranking, @writing, edit rng)
   }
 
   @tried_count += @size()
@@ -190,7 +186,7 @@ fn Population.first_hopeful(self, rng: Rng, start: Size, lane_size: Size) -> Siz
     if not brood.draw_lanes(@ranking.members.size, edit lanes) { return start }
     brood.score(@ranking.members, @writing.passages)
     for i in 0..max_brood_size {
-      if @is_hopeful(brood, i) {
+      if is_hopeful(brood, i, @ranking, @writing) {
         number = start + i % lane_count * lane_size + born + i / lane_count
         first = min(first else number, number)
       }
@@ -198,74 +194,4 @@ fn Population.first_hopeful(self, rng: Rng, start: Size, lane_size: Size) -> Siz
   }
 
   first
-}
-
-// Scores a generation of children, and returns the few that might live on.
-fn Population.find_newcomers(self, edit rng: Rng) -> List<Layout> {
-  var newcomers = List<Layout>(), brood = Brood {}
-  for born in 0..@size() by max_brood_size {
-    brood.draw(min(@size() - born, max_brood_size), @ranking.members.size, edit rng)
-    @screen(edit brood, edit newcomers)
-  }
-
-  newcomers
-}
-
-// One child in this many is the members', and the rest are the scout's.
-const mating_interval = 4
-
-// A child has to be restrained before it's scored, so here every one is made.
-fn Population.find_allowed_newcomers(self, edit scout: Scout, edit rng: Rng) -> List<Layout> {
-  claim every layout in result { scout.origin.allows(layout) }
-  claim scout.origin == old scout.origin
-
-  var newcomers = List<Layout>(), brood = Brood {}
-  for born in 0..@size() {
-    child = if (@tried_count + born) % mating_interval == 0 {
-      brood.draw(1, @ranking.members.size, edit rng)
-      var layout = brood.mating(0).child(@ranking.members)
-      scout.origin.restrain(edit layout, edit rng)
-      Candidate { layout, score: score(layout, @writing) }
-    } else {
-      scout.next_child(@writing, edit rng)
-    }
-
-    if @ranking.would_keep(child.score) { newcomers.push(child.layout) }
-  }
-
-  newcomers
-}
-
-fn Population.screen(self, edit brood: Brood, edit newcomers: List<Layout>) {
-  // Every child that might live on is made.
-  claim every i in 0..brood.size {
-    strokes = brood.mating(i).strokes(@ranking.members)
-    if @ranking.has_room_for(comfort.plain_count(strokes, @writing.typed())) {
-      any layout in newcomers { layout.strokes == strokes }
-    }
-  }
-
-  claim (old newcomers).is_prefix_of(newcomers)
-  claim brood.size == old brood.size and brood.rolls == old brood.rolls
-
-  brood.score(@ranking.members, @writing.passages)
-  for i in 0..brood.size {
-    if @is_hopeful(brood, i) { newcomers.push(brood.mating(i).child(@ranking.members)) }
-  }
-}
-
-// Every child is screened here, and only made if it passes.
-inline fn Population.is_hopeful(self, brood: Brood, i: Size) -> Bool {
-  spec strokes = brood.mating(i).strokes(@ranking.members)
-  spec true_total = comfort.plain_count(strokes, @writing.typed())
-  proved require i < brood.size and brood.mating(i) returns _
-  proved require brood.scores[i] == digest.charge(strokes, @writing.passages)
-
-  // It goes by the plain count for the layout that the child would become.
-  claim result == @ranking.has_room_for(true_total)
-
-  // So a child that would be the best so far is never passed over.
-  claim if true_total < true_score(@ranking.members[0].layout, @writing) { result }
-
-  @ranking.would_keep(brood.scores[i])
 }

@@ -1,6 +1,8 @@
 import ./alphabet { Symbol }
+import ./brood { max_brood_size }
 import ./comfort
 import ./keyboard { Finger, Stroke }
+import ./lookahead { min_settled }
 import ./variation { Mutation, Part, Variation }
 
 const pangram = "The quick brown fox jumps over the lazy dog."
@@ -79,7 +81,9 @@ fn expect_plain_after(take population: Population, generations: Size, take rng: 
 }
 
 // Has the population look ahead at once, though its members may not have settled at all.
-fn Population.pretend_settled(edit self) { @changed_at = @tried_count - min_settled }
+fn Population.pretend_settled(edit self) {
+  @scheme = :unlimited(Lookahead { settled: min_settled })
+}
 
 test "looking ahead skips no generation that changes the members" (seed: u32, size: FewLayouts) {
   var rng = random.new(seed)
@@ -172,5 +176,5 @@ test "a fresh start keeps no member, and nothing of the scout's line" (
 
   fresh = own.afresh(edit rng)
   expect fresh.ranking.members.map(member => member.layout) == [origin.layout]
-  expect own.scout != Scout(origin) and fresh.scout == Scout(origin)
+  expect own.scheme != :from_origin(Scout(origin)) and fresh.scheme == :from_origin(Scout(origin))
 }

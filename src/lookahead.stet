@@ -19,6 +19,10 @@ pub fn Lookahead.note_generation(edit self, child_count: Size, has_newcomers: Bo
 // Looking ahead pays once this many children in a row have changed nothing.
 pub const min_settled = 512
 
+// A look covers this many children, times the square root of `settled`. Say that each look has a
+// fixed cost of c children's scoring, and that a newcomer, which wastes half a look, comes once in
+// `settled`. The best length is then the square root of 2c * settled, so 32 puts c at 512. That's
+// only an estimate, but it changes no result, and 16 or 64 is about as fast.
 const reach_factor = 32
 
 // Skips up to `limit` generations that have no newcomer, along with their random numbers, and

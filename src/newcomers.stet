@@ -56,7 +56,10 @@ pub inline fn is_hopeful(brood: Brood, i: Size, ranking: Ranking, writing: Writi
   ranking.would_keep(brood.scores[i])
 }
 
-// One child in this many is the members', and the rest are the scout's.
+// One child in this many is the members', and the rest are the scout's. It's a compromise. With no
+// scout, tight limits stall the breeding. With only the scout, which keeps starting afresh, a run
+// with no limits ends about 1% worse. In trials, 2 and 8 did about as well as 4, but any change
+// gives each seed a different run.
 const mating_interval = 4
 
 // With an origin, a child has to be restrained before it's scored, so every one is made.

@@ -15,14 +15,15 @@ import ./keyboard { Stroke, stroke_count }
 import ./layout { Layout, Strokes }
 import ./writing { Writing }
 
-// Rows differ by at most 3 either way, so no two moves have the same difference, even modulo 64.
+// Rows differ by at most 3 either way, so the difference between two places says how far apart both
+// the fingers and the rows are, even modulo 64.
 fn place_of(stroke: Stroke) -> u8 {
   u8(8 * Int(keyboard.finger_of(stroke)) + Int(keyboard.row_of(stroke)))
 }
 
 const places = by_stroke(place_of)
 const efforts = by_stroke(comfort.effort)
-const penalties = by_move()
+const penalties = by_difference()
 
 fn by_stroke(value_of: fn(Stroke) -> u8) -> [u8; stroke_count] {
   var values = [u8(0); stroke_count]
@@ -30,21 +31,21 @@ fn by_stroke(value_of: fn(Stroke) -> u8) -> [u8; stroke_count] {
   values
 }
 
-fn by_move() -> [i8; 64] {
+fn by_difference() -> [i8; 64] {
   var values = [i8(0); 64]
   for first, from in places {
     for second, to in places {
-      values[move(from, to)] = i8(comfort.penalty(Stroke(first), Stroke(second)))
+      values[difference(from, to)] = i8(comfort.penalty(Stroke(first), Stroke(second)))
     }
   }
 
   values
 }
 
-inline fn move(from: u8, to: u8) -> u8 { (to -% from) & 63 }
+inline fn difference(from: u8, to: u8) -> u8 { (to -% from) & 63 }
 
-// The penalty for a move from one place to another.
-pub inline fn penalty(from: u8, to: u8) -> i8 { penalties[move(from, to)] }
+// The penalty for a stroke at one place straight after a stroke at another.
+pub inline fn penalty(from: u8, to: u8) -> i8 { penalties[difference(from, to)] }
 
 // Each symbol's place. They're written twice, since a table that fills a vector is quicker to read.
 pub type Places = [u8; block_size]
@@ -58,7 +59,7 @@ pub proof fn penalty_is_plain(found: Places, strokes: Strokes, first: Symbol, se
   require are_places_of(found, strokes)
   claim penalty(found[first], found[second]) == comfort.penalty_of(strokes, first, second)
 
-  moves_have_plain_penalties(strokes[first], strokes[second])
+  places_have_plain_penalties(strokes[first], strokes[second])
 }
 
 pub inline fn places_of(strokes: Strokes) -> Places {

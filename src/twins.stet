@@ -35,30 +35,30 @@ pub inline fn strokes_of(left: Twin, right: Twin) -> (Strokes, Strokes) {
   prove has_positions(father, 0, left.father.strokes)
     and has_positions(father, stroke_count, right.father.strokes)
 
-  // A character that's displaced moves to where the mother had the one that took its stroke.
-  var moves = [u8(0); width]
+  // A character that's displaced goes to where the mother had the one that took its stroke.
+  var destinations = [u8(0); width]
   for k in 0..width {
     vacated = mother[father_symbols[k] % width]
-    moves[k] = if inherited[k] != 0 { vacated } else { u8(k) }
+    destinations[k] = if inherited[k] != 0 { vacated } else { u8(k) }
   }
 
-  // Each half now says where one move takes a character.
+  // Each half now says where one displacement takes a character.
   proof {
-    one_move(left, 0, mother, father_symbols, inherited, moves)
-    one_move(right, stroke_count, mother, father_symbols, inherited, moves)
+    displaced_once(left, 0, mother, father_symbols, inherited, destinations)
+    displaced_once(right, stroke_count, mother, father_symbols, inherited, destinations)
   }
 
-  // It may be displaced from there too, up to 16 times in all. Each pass doubles the moves.
+  // It may be displaced from there too, up to 16 times in all. Each pass doubles the count.
   for pass in 0..4 {
-    // Each lane has where a character that starts there is after this many moves.
-    invariant has_moves(left, 0, moves, 1 << pass)
-      and has_moves(right, stroke_count, moves, 1 << pass)
+    // Each lane has where a character that starts there is after this many displacements.
+    invariant has_destinations(left, 0, destinations, 1 << pass)
+      and has_destinations(right, stroke_count, destinations, 1 << pass)
 
-    so_far = moves
-    for k in 0..width { moves[k] = so_far[so_far[k] % width] }
+    so_far = destinations
+    for k in 0..width { destinations[k] = so_far[so_far[k] % width] }
     proof {
-      twice_the_moves(left, 0, so_far, moves, 1 << pass)
-      twice_the_moves(right, stroke_count, so_far, moves, 1 << pass)
+      displaced_twice_as_often(left, 0, so_far, destinations, 1 << pass)
+      displaced_twice_as_often(right, stroke_count, so_far, destinations, 1 << pass)
     }
   }
 
@@ -69,32 +69,33 @@ pub inline fn strokes_of(left: Twin, right: Twin) -> (Strokes, Strokes) {
   var both = [u8(0); width]
   for k in 0..width {
     invariant every j in 0..k {
-      both[j] == mutated(crossed(mother[j], father[j], inherited, moves), bits[j], a[j], b[j])
+      both[j]
+        == mutated(crossed(mother[j], father[j], inherited, destinations), bits[j], a[j], b[j])
     }
 
-    both[k] = mutated(crossed(mother[k], father[k], inherited, moves), bits[k], a[k], b[k])
+    both[k] = mutated(crossed(mother[k], father[k], inherited, destinations), bits[k], a[k], b[k])
   }
 
   prove every symbol: Symbol {
     both[symbol] % stroke_count == left.change.stroke_of(left.mother, left.father, symbol)
   } by {
-    one_lane(left, 0, inherited, moves, symbol)
+    one_lane(left, 0, inherited, destinations, symbol)
   }
 
   prove every symbol: Symbol {
     both[stroke_count + symbol] % stroke_count
       == right.change.stroke_of(right.mother, right.father, symbol)
   } by {
-    one_lane(right, stroke_count, inherited, moves, symbol)
+    one_lane(right, stroke_count, inherited, destinations, symbol)
   }
 
   (strokes_at(both, 0), strokes_at(both, stroke_count))
 }
 
 // A character's position in the child, given its position in each parent.
-inline fn crossed(mother: u8, father: u8, inherited: Row, moves: Row) -> u8 {
-  moved = moves[mother % width]
-  if inherited[father % width] != 0 { father } else { moved }
+inline fn crossed(mother: u8, father: u8, inherited: Row, destinations: Row) -> u8 {
+  destination = destinations[mother % width]
+  if inherited[father % width] != 0 { father } else { destination }
 }
 
 inline fn mutated(position: u8, bits: u8, a: u8, b: u8) -> u8 {

@@ -65,17 +65,17 @@ pub spec data Crossing { mother: Layout, father: Layout, fingers: List<Finger> }
 pub spec fn Crossing.inherits(self, stroke: Stroke) -> Bool { @fingers.has(finger_of(stroke)) }
 
 // Two columns have this many strokes, so no character is displaced more often.
-pub const max_moves = 16
+pub const max_displacements = 16
 
 pub spec fn Crossing.stroke_of(self, symbol: Symbol) -> Stroke {
   if @inherits(@father.strokes[symbol]) { return @father.strokes[symbol] }
-  @displaced(@mother.strokes[symbol], max_moves)
+  @displaced(@mother.strokes[symbol], max_displacements)
 }
 
 // Where a character that starts on this stroke is after so many chances to be displaced.
-pub spec fn Crossing.displaced(self, start: Stroke, moves: Int) -> Stroke {
-  if moves <= 0 { return start }
-  stroke = @displaced(start, moves - 1)
+pub spec fn Crossing.displaced(self, start: Stroke, chances: Int) -> Stroke {
+  if chances <= 0 { return start }
+  stroke = @displaced(start, chances - 1)
   if @inherits(stroke) { @mother.strokes[@father.symbols[stroke]] } else { stroke }
 }
 
@@ -96,7 +96,7 @@ pub fn Variation.child(self, mother: Layout, father: Layout) -> Layout {
   child
 }
 
-// Whatever the father's characters displace moves to the strokes that they had in the mother.
+// Whatever the father's characters displace goes to the strokes that they had in the mother.
 fn inherit(mother: Layout, father: Layout, fingers: [Finger]) -> Layout {
   spec crossing = Crossing { mother, father, fingers }
   claim if fingers.size == 2 {
@@ -104,22 +104,22 @@ fn inherit(mother: Layout, father: Layout, fingers: [Finger]) -> Layout {
   }
 
   var child = mother
-  spec var moves = range_list(0, alphabet.size).map(_ => 0)
+  spec var displacements = range_list(0, alphabet.size).map(_ => 0)
   for stroke, symbol in father.symbols {
-    invariant is_crossed_up_to(crossing, stroke, child, moves)
+    invariant is_crossed_up_to(crossing, stroke, child, displacements)
 
     if fingers.has(finger_of(Stroke(stroke))) {
       spec before = child
       child.exchange(Stroke(stroke), child.strokes[symbol])
-      proof one_more_stroke(crossing, Stroke(stroke), before, child, moves)
-      spec moves = handed_on(moves, symbol, before.symbols[stroke])
+      proof one_more_stroke(crossing, Stroke(stroke), before, child, displacements)
+      spec displacements = handed_on(displacements, symbol, before.symbols[stroke])
     }
   }
 
   prove every symbol: Symbol {
     if fingers.size == 2 { child.strokes[symbol] == crossing.stroke_of(symbol) }
   } by {
-    enough_moves(crossing, child, moves, symbol)
+    enough_displacements(crossing, child, displacements, symbol)
   }
 
   child

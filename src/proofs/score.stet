@@ -2,7 +2,7 @@
 // passage charges, and that fits in a lane.
 part of score
 
-proof fn moves_have_plain_penalties(first: Stroke, second: Stroke) {
+proof fn places_have_plain_penalties(first: Stroke, second: Stroke) {
   claim penalty(places[first], places[second]) == comfort.penalty(first, second)
 }
 
@@ -127,7 +127,7 @@ proof fn charges_are_plain(
   prove every k in 0..block_size {
     charges[k] == comfort.penalty_of(strokes, earlier[k], block.symbols[k])
   } by {
-    moves_have_plain_penalties(strokes[earlier[k]], strokes[block.symbols[k]])
+    places_have_plain_penalties(strokes[earlier[k]], strokes[block.symbols[k]])
   }
 
   products_grow(block.low, charges, 0, block_size)

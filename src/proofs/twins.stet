@@ -15,19 +15,19 @@ spec fn has_inherited(twin: Twin, start: Half, row: Row) -> Bool {
   every k in 0..stroke_count { (row[start + k] != 0) == twin.crossing().inherits(Stroke(k)) }
 }
 
-spec fn has_moves(twin: Twin, start: Half, row: Row, count: Int) -> Bool {
+spec fn has_destinations(twin: Twin, start: Half, row: Row, count: Int) -> Bool {
   every k in 0..stroke_count {
     row[start + k] == start + twin.crossing().displaced(Stroke(k), count)
   }
 }
 
-proof fn one_move(
+proof fn displaced_once(
   twin: Twin,
   start: Half,
   mother: Row,
   father_symbols: Row,
   inherited: Row,
-  moves: Row,
+  destinations: Row,
 ) {
   require has_positions(mother, start, twin.mother.strokes)
   require every k in 0..stroke_count {
@@ -35,21 +35,21 @@ proof fn one_move(
   },
     has_inherited(twin, start, inherited)
   require every k in 0..width {
-    moves[k] == if inherited[k] != 0 { mother[father_symbols[k] % width] } else { k }
+    destinations[k] == if inherited[k] != 0 { mother[father_symbols[k] % width] } else { k }
   }
 
-  claim has_moves(twin, start, moves, 1)
+  claim has_destinations(twin, start, destinations, 1)
 }
 
-proof fn twice_the_moves(twin: Twin, start: Half, before: Row, after: Row, count: Int) {
-  require count >= 0, has_moves(twin, start, before, count)
+proof fn displaced_twice_as_often(twin: Twin, start: Half, before: Row, after: Row, count: Int) {
+  require count >= 0, has_destinations(twin, start, before, count)
   require every k in 0..width { after[k] == before[before[k] % width] }
-  claim has_moves(twin, start, after, 2 * count)
+  claim has_destinations(twin, start, after, 2 * count)
 
   prove every k in 0..stroke_count {
     after[start + k] == start + twin.crossing().displaced(Stroke(k), 2 * count)
   } by {
-    variation.moves_add_up(twin.crossing(), Stroke(k), count, count)
+    variation.displacements_add_up(twin.crossing(), Stroke(k), count, count)
   }
 }
 
@@ -58,12 +58,13 @@ proof fn mutated_is_moved(mutation: Mutation, start: Half, stroke: Stroke) {
     == mutation.moved(stroke)
 }
 
-proof fn one_lane(twin: Twin, start: Half, inherited: Row, moves: Row, symbol: Symbol) {
-  require has_inherited(twin, start, inherited), has_moves(twin, start, moves, variation.max_moves)
+proof fn one_lane(twin: Twin, start: Half, inherited: Row, destinations: Row, symbol: Symbol) {
+  require has_inherited(twin, start, inherited),
+    has_destinations(twin, start, destinations, variation.max_displacements)
 
   spec mother = u8(start + twin.mother.strokes[symbol])
   spec father = u8(start + twin.father.strokes[symbol])
-  spec position = crossed(mother, father, inherited, moves)
+  spec position = crossed(mother, father, inherited, destinations)
   spec mutation = twin.change.mutation
   claim mutated(position, mutation.part.bits, mutation.a, mutation.b) % stroke_count
     == twin.change.stroke_of(twin.mother, twin.father, symbol)

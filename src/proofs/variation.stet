@@ -1,17 +1,17 @@
 // Why a series of exchanges leaves each character where `Variation.stroke_of` says.
 part of variation
 
-pub proof fn moves_add_up(crossing: Crossing, start: Stroke, first: Int, more: Int) {
+pub proof fn displacements_add_up(crossing: Crossing, start: Stroke, first: Int, more: Int) {
   require first >= 0, more >= 0
   claim crossing.displaced(crossing.displaced(start, first), more)
     == crossing.displaced(start, first + more)
 
-  if more > 0 { moves_add_up(crossing, start, first, more - 1) }
+  if more > 0 { displacements_add_up(crossing, start, first, more - 1) }
 }
 
-proof fn a_free_stroke_is_kept(crossing: Crossing, stroke: Stroke, moves: Int) {
+proof fn a_free_stroke_is_kept(crossing: Crossing, stroke: Stroke, chances: Int) {
   require not crossing.inherits(stroke)
-  claim crossing.displaced(stroke, moves) == stroke
+  claim crossing.displaced(stroke, chances) == stroke
 }
 
 spec fn inherited_count(fingers: [Finger], end: Int) -> Int {
@@ -19,28 +19,33 @@ spec fn inherited_count(fingers: [Finger], end: Int) -> Int {
   inherited_count(fingers, end - 1) + Int(fingers.has(finger_of(Stroke(end - 1))))
 }
 
-// The inherited strokes before `end` have the father's characters. Each other character has made
-// its number of `moves`, and each of those strokes accounts for at most one move in all.
-spec fn is_crossed_up_to(crossing: Crossing, end: Int, child: Layout, moves: [Int]) -> Bool {
-  moves.size == alphabet.size
-    and moves.sum() <= inherited_count(crossing.fingers, end)
-    and (every count in moves { count >= 0 })
+// The inherited strokes before `end` have the father's characters. Each other character has had
+// its number of `displacements`, and each of those strokes accounts for at most one in all.
+spec fn is_crossed_up_to(
+  crossing: Crossing,
+  end: Int,
+  child: Layout,
+  displacements: [Int],
+) -> Bool {
+  displacements.size == alphabet.size
+    and displacements.sum() <= inherited_count(crossing.fingers, end)
+    and (every count in displacements { count >= 0 })
     and every symbol in 0..alphabet.size {
       home = crossing.father.strokes[symbol]
       child.strokes[symbol]
         == if home < end and crossing.inherits(home) {
           home
         } else {
-          crossing.displaced(crossing.mother.strokes[symbol], moves[symbol])
+          crossing.displaced(crossing.mother.strokes[symbol], displacements[symbol])
         }
     }
 }
 
-// A displaced character makes one move, and then all that the one which took its stroke had made.
-spec fn handed_on(moves: [Int], from: Symbol, to: Symbol) -> List<Int> {
-  require moves.size == alphabet.size
+// A character is displaced once, and then as often as the one which took its stroke had been.
+spec fn handed_on(displacements: [Int], from: Symbol, to: Symbol) -> List<Int> {
+  require displacements.size == alphabet.size
 
-  moves.with_item_at(to, moves[to] + 1 + moves[from]).with_item_at(from, 0)
+  displacements.with_item_at(to, displacements[to] + 1 + displacements[from]).with_item_at(from, 0)
 }
 
 proof fn one_more_stroke(
@@ -48,21 +53,21 @@ proof fn one_more_stroke(
   stroke: Stroke,
   before: Layout,
   after: Layout,
-  moves: [Int],
+  displacements: [Int],
 ) {
   spec arriving = crossing.father.symbols[stroke]
   spec leaving = before.symbols[stroke]
 
-  require crossing.inherits(stroke), is_crossed_up_to(crossing, stroke, before, moves)
+  require crossing.inherits(stroke), is_crossed_up_to(crossing, stroke, before, displacements)
   require after.strokes[arriving] == stroke, after.strokes[leaving] == before.strokes[arriving]
   require every other in 0..alphabet.size {
     other == arriving or other == leaving or after.strokes[other] == before.strokes[other]
   }
 
-  claim is_crossed_up_to(crossing, stroke + 1, after, handed_on(moves, arriving, leaving))
+  claim is_crossed_up_to(crossing, stroke + 1, after, handed_on(displacements, arriving, leaving))
 
   start = crossing.mother.strokes[leaving]
-  moves_add_up(crossing, start, moves[leaving] + 1, moves[arriving])
+  displacements_add_up(crossing, start, displacements[leaving] + 1, displacements[arriving])
 }
 
 proof fn two_columns(fingers: [Finger], end: Int) {
@@ -77,21 +82,26 @@ spec fn in_column(finger: Finger, end: Int) -> Int {
   end / 8 * 2 + min(max(end % 8 - 2 * Int(finger), 0), 2)
 }
 
-proof fn enough_moves(crossing: Crossing, child: Layout, moves: [Int], symbol: Symbol) {
-  require crossing.fingers.size == 2, is_crossed_up_to(crossing, stroke_count, child, moves)
+proof fn enough_displacements(
+  crossing: Crossing,
+  child: Layout,
+  displacements: [Int],
+  symbol: Symbol,
+) {
+  require crossing.fingers.size == 2, is_crossed_up_to(crossing, stroke_count, child, displacements)
   claim child.strokes[symbol] == crossing.stroke_of(symbol)
 
   if not crossing.inherits(crossing.father.strokes[symbol]) {
     two_columns(crossing.fingers, stroke_count)
     stroke = child.strokes[symbol]
     prove if crossing.inherits(stroke) { child.strokes[crossing.father.symbols[stroke]] == stroke }
-    moves_add_up(
+    displacements_add_up(
       crossing,
       crossing.mother.strokes[symbol],
-      moves[symbol],
-      max_moves - moves[symbol],
+      displacements[symbol],
+      max_displacements - displacements[symbol],
     )
-    a_free_stroke_is_kept(crossing, stroke, max_moves - moves[symbol])
+    a_free_stroke_is_kept(crossing, stroke, max_displacements - displacements[symbol])
   }
 }
 

@@ -118,8 +118,8 @@ pub simd fn Brood.draw_lanes(edit self, member_count: Size, edit lanes: Lanes) -
   var local = lanes
   for turn in 0..matings_per_lane {
     each_roll(members, (roll, bound) => {
-      row = local.below(u32(bound))
-      for lane in 0..lane_count { @rolls[roll][turn * lane_count + lane] = row[lane] }
+      numbers = local.below(u32(bound))
+      for lane in 0..lane_count { @rolls[roll][turn * lane_count + lane] = numbers[lane] }
     })
   }
 

@@ -7,11 +7,11 @@ import random { Rng }
 import cpu/simd512
 
 pub const lane_count = 8
-type Row = [u64; lane_count]
+type LaneWords = [u64; lane_count]
 
 // Copies of a generator, one in each lane of a vector. A lane has been in doubt if the upper half
 // of its `doubts` isn't 0.
-pub type Lanes { state: [Row; 4], doubts: Row = [0; lane_count] }
+pub type Lanes { state: [LaneWords; 4], doubts: LaneWords = [0; lane_count] }
 
 // Each lane starts where `rng` would be after its own number of calls of `next`.
 pub fn Lanes.new(rng: Rng, draws: [Size; lane_count]) -> Lanes {
@@ -62,7 +62,7 @@ pub inline fn Lanes.below(edit self, n: u32) -> [Size; lane_count] {
 
 pub inline fn Lanes.is_exact(self) -> Bool { @doubts.all(doubt => doubt >> 32 == 0) }
 
-inline fn step(edit state: [Row; 4]) {
+inline fn step(edit state: [LaneWords; 4]) {
   var shifted = [u64(0); lane_count]
   for k in 0..lane_count { shifted[k] = state[1][k] <<% 17 }
   for k in 0..lane_count { state[2][k] ^= state[0][k] }
@@ -74,7 +74,7 @@ inline fn step(edit state: [Row; 4]) {
 }
 
 // `terms` has a Polynomial in each lane.
-simd fn Lanes.leap(edit self, terms: [Row; 4]) {
+simd fn Lanes.leap(edit self, terms: [LaneWords; 4]) {
   simd512.enable()
   var state = copy @state, sum = [[u64(0); lane_count]; 4]
   for word in terms {

@@ -1,4 +1,4 @@
-// Works out two children at once with vector instructions, one in each half of a row. It gives
+// Works out two children at once with vector instructions, one in each half of a vector. It gives
 // only their strokes, which is enough to score them.
 part proofs/twins
 
@@ -10,7 +10,7 @@ import ./variation
 import ./variation { Crossing, Mutation, Variation }
 
 const width = 2 * stroke_count
-type Row = [u8; width]
+type TwinVector = [u8; width]
 
 pub data Twin { mother: read Layout, father: read Layout, change: Variation }
 
@@ -29,7 +29,7 @@ pub inline fn strokes_of(left: Twin, right: Twin) -> (Strokes, Strokes) {
   father_symbols = positions(k => left.father.symbols[k], k => right.father.symbols[k])
   inherited = halves(k => is_inherited(left.change, k), k => is_inherited(right.change, k))
 
-  // Each half of these rows has its own twin's parent.
+  // Each half of these vectors has its own twin's parent.
   prove has_positions(mother, 0, left.mother.strokes)
     and has_positions(mother, stroke_count, right.mother.strokes)
   prove has_positions(father, 0, left.father.strokes)
@@ -93,7 +93,7 @@ pub inline fn strokes_of(left: Twin, right: Twin) -> (Strokes, Strokes) {
 }
 
 // A character's position in the child, given its position in each parent.
-inline fn crossed(mother: u8, father: u8, inherited: Row, destinations: Row) -> u8 {
+inline fn crossed(mother: u8, father: u8, inherited: TwinVector, destinations: TwinVector) -> u8 {
   destination = destinations[mother % width]
   if inherited[father % width] != 0 { father } else { destination }
 }
@@ -105,38 +105,38 @@ inline fn mutated(position: u8, bits: u8, a: u8, b: u8) -> u8 {
 
 type Lane = Int where 0 <= it < stroke_count
 
-inline fn halves(left: fn(Lane) -> u8, right: fn(Lane) -> u8) -> Row {
+inline fn halves(left: fn(Lane) -> u8, right: fn(Lane) -> u8) -> TwinVector {
   claim every k in 0..stroke_count {
     result[k] == left(k) and result[stroke_count + k] == right(k)
   }
 
-  var low = [u8(0); stroke_count], high = [u8(0); stroke_count], row = [u8(0); width]
+  var low = [u8(0); stroke_count], high = [u8(0); stroke_count], vector = [u8(0); width]
   for k in 0..stroke_count { low[k] = left(k) }
   for k in 0..stroke_count { high[k] = right(k) }
   for k in 0..width {
-    row[k] = if k < stroke_count { low[k % stroke_count] } else { high[k % stroke_count] }
+    vector[k] = if k < stroke_count { low[k % stroke_count] } else { high[k % stroke_count] }
   }
 
-  row
+  vector
 }
 
-// Makes each twin's strokes or symbols into positions in its own half of a row.
-inline fn positions(left: fn(Lane) -> u8, right: fn(Lane) -> u8) -> Row {
+// Makes each twin's strokes or symbols into positions in its own half of a vector.
+inline fn positions(left: fn(Lane) -> u8, right: fn(Lane) -> u8) -> TwinVector {
   claim every k in 0..stroke_count {
     result[k] == left(k) and result[stroke_count + k] == right(k) | stroke_count
   }
 
-  var row = halves(left, right)
-  for k in 0..width { row[k] |= u8(k & stroke_count) }
-  row
+  var vector = halves(left, right)
+  for k in 0..width { vector[k] |= u8(k & stroke_count) }
+  vector
 }
 
-inline fn strokes_at(row: Row, start: Size) -> Strokes {
+inline fn strokes_at(vector: TwinVector, start: Size) -> Strokes {
   require start <= stroke_count
-  claim every k in 0..alphabet.size { result[k] == row[start + k] % stroke_count }
+  claim every k in 0..alphabet.size { result[k] == vector[start + k] % stroke_count }
 
   var strokes = [Stroke(0); alphabet.size]
-  for k in 0..alphabet.size { strokes[k] = Stroke(row[start + k] % stroke_count) }
+  for k in 0..alphabet.size { strokes[k] = Stroke(vector[start + k] % stroke_count) }
   strokes
 }
 

@@ -1,4 +1,4 @@
-// What each row holds for one twin, in the half that begins at `start`.
+// What each vector holds for one twin, in the half that begins at `start`.
 part of twins
 
 type Half = Int where it == 0 or it == stroke_count
@@ -7,27 +7,29 @@ spec fn Twin.crossing(self) -> Crossing {
   Crossing { mother: @mother, father: @father, fingers: @change.fingers }
 }
 
-spec fn has_positions(row: Row, start: Half, values: Strokes) -> Bool {
-  every k in 0..stroke_count { row[start + k] == start + values[k] }
+spec fn has_positions(vector: TwinVector, start: Half, values: Strokes) -> Bool {
+  every k in 0..stroke_count { vector[start + k] == start + values[k] }
 }
 
-spec fn has_inherited(twin: Twin, start: Half, row: Row) -> Bool {
-  every k in 0..stroke_count { (row[start + k] != 0) == twin.crossing().inherits(Stroke(k)) }
-}
-
-spec fn has_destinations(twin: Twin, start: Half, row: Row, count: Int) -> Bool {
+spec fn has_inherited(twin: Twin, start: Half, vector: TwinVector) -> Bool {
   every k in 0..stroke_count {
-    row[start + k] == start + twin.crossing().displaced(Stroke(k), count)
+    (vector[start + k] != 0) == twin.crossing().inherits(Stroke(k))
+  }
+}
+
+spec fn has_destinations(twin: Twin, start: Half, vector: TwinVector, count: Int) -> Bool {
+  every k in 0..stroke_count {
+    vector[start + k] == start + twin.crossing().displaced(Stroke(k), count)
   }
 }
 
 proof fn displaced_once(
   twin: Twin,
   start: Half,
-  mother: Row,
-  father_symbols: Row,
-  inherited: Row,
-  destinations: Row,
+  mother: TwinVector,
+  father_symbols: TwinVector,
+  inherited: TwinVector,
+  destinations: TwinVector,
 ) {
   require has_positions(mother, start, twin.mother.strokes)
   require every k in 0..stroke_count {
@@ -41,7 +43,13 @@ proof fn displaced_once(
   claim has_destinations(twin, start, destinations, 1)
 }
 
-proof fn displaced_twice_as_often(twin: Twin, start: Half, before: Row, after: Row, count: Int) {
+proof fn displaced_twice_as_often(
+  twin: Twin,
+  start: Half,
+  before: TwinVector,
+  after: TwinVector,
+  count: Int,
+) {
   require count >= 0, has_destinations(twin, start, before, count)
   require every k in 0..width { after[k] == before[before[k] % width] }
   claim has_destinations(twin, start, after, 2 * count)
@@ -58,7 +66,13 @@ proof fn mutated_is_moved(mutation: Mutation, start: Half, stroke: Stroke) {
     == mutation.moved(stroke)
 }
 
-proof fn one_lane(twin: Twin, start: Half, inherited: Row, destinations: Row, symbol: Symbol) {
+proof fn one_lane(
+  twin: Twin,
+  start: Half,
+  inherited: TwinVector,
+  destinations: TwinVector,
+  symbol: Symbol,
+) {
   require has_inherited(twin, start, inherited),
     has_destinations(twin, start, destinations, variation.max_displacements)
 

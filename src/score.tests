@@ -1,9 +1,10 @@
 import random
 import ./variation { shuffled }
 
-// Lengths are tried on both sides of each multiple of a block, up to a few times this.
-const batch_blocks = 8
-const batch_size = batch_blocks * block_size
+// The scorer only sees the digest, where a pair's block owes nothing to its place in the writing.
+// But the reader, whose counts become the digest, does take the writing a block at a time. So some
+// tests go past this many of the reader's blocks.
+const read_blocks = 16
 
 // Counts from the rules in README.md, and shares no table or helper with the program.
 fn model_score(layout: Layout, symbols: [alphabet.Symbol]) -> Int {
@@ -53,18 +54,21 @@ test "every pair of strokes has the plain penalty" {
   }
 }
 
-test "writing that ends at or beside the edge of a block" {
+// The longer the writing, the more different pairs it has, so this also tries digests of many
+// sizes.
+test "writing of a length at or beside a multiple of the reader's block" {
   var rng = random.new(1)
-  for edge in 0..=2 * batch_size + block_size by block_size {
+  for edge in 0..=(read_blocks + 1) * block_size by block_size {
     for size in max(edge - 1, 0)..=edge + 2 {
       expect_exact(shuffled(edit rng), random_writing(edit rng, size))
     }
   }
 }
 
-test "one awkward pair is charged once, wherever it falls" {
-  size = 2 * batch_size + block_size
-  edge = block_size * each(1..=2 * batch_blocks)
+// The digest always has the same three pairs. Only their counts differ, on both sides of 256.
+test "one awkward pair is counted once, at or beside each edge of the reader's blocks" {
+  size = (read_blocks + 1) * block_size
+  edge = block_size * each(1..=read_blocks)
   a_count = edge + each(-1, 0, 1, 2)
   y_count = size - a_count
 
@@ -73,7 +77,8 @@ test "one awkward pair is charged once, wherever it falls" {
   expect score(Layout.alphabetical(), writing) == 2 * a_count + 3 * y_count + 16 + 2 * (size - 2)
 }
 
-test "the worst pair in every lane overflows nothing" {
+// The digest has just "ay" and "ya", each with a count that needs both of a weight's bytes.
+test "the worst penalty, thousands of times over, is charged in full" {
   expect score(Layout.alphabetical(), Writing("ay".repeat(5000))) == 5000 * (2 + 3) + 9999 * 16
 }
 
@@ -108,7 +113,7 @@ test "layouts that are scored together don't affect each other" (seed: u32) {
   for i, layout in layouts { expect scores[i] == model_score(layout, writing.symbols()) }
 }
 
-type Length = Int where 0 <= it <= 4 * batch_size
+type Length = Int where 0 <= it <= 2 * read_blocks * block_size
 
 test "any layout and any writing" (seed: u32, size: Length) {
   var rng = random.new(seed)

@@ -174,11 +174,12 @@ def random_text(size, rng):
 
 
 rng = random.Random(1)
+# These lengths fall around the reader's blocks of 64 bytes, and give digests of many sizes.
 for edge in range(0, 1600, 64):
     for size in range(max(edge - 1, 1), edge + 3):
         check_run(random_text(size, rng), "-g", "3", "-s", str(size))
 
-check_run("ay" * 5000, "-g", "0", "-s", "1")  # The worst pair, in every lane.
+check_run("ay" * 5000, "-g", "0", "-s", "1")  # Two pairs with the worst penalty, and counts over a byte.
 check_run(random_text(125_000, rng), "-s", "1")  # A whole run, at the size in SPEC.md.
 check_run(random_text(1_250_000, rng), "-g", "10", "-s", "1")
 check_long_run("the quick brown fox jumps over the lazy dog.", 3_500_000)  # It starts above a billion.

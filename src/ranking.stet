@@ -17,13 +17,19 @@ spec fn are_ranked(members: [Candidate]) -> Bool {
   }
 }
 
-pub fn Ranking.new(layouts: [Layout], writing: Writing, capacity: PopulationSize) -> Ranking {
+pub fn Ranking.new(
+  take layouts: List<Layout>,
+  writing: Writing,
+  capacity: PopulationSize,
+) -> Ranking {
   require layouts.size > 0
-  claim result.capacity == capacity and result.members.size <= layouts.size
-  claim every member in result.members { is_one_of(member, layouts, writing) }
-  claim result.members[0].score <= true_score(layouts[0], writing)
+  claim result.capacity == capacity and result.members.size <= (old layouts).size
+  claim every member in result.members { is_one_of(member, old layouts, writing) }
+  claim result.members[0].score <= true_score((old layouts)[0], writing)
 
-  Ranking { capacity, members: survivors(judge(layouts, writing), capacity) }
+  candidates = judge(layouts, writing)
+  _ = take layouts  // The sort needs room of its own, so these are freed first.
+  Ranking { capacity, members: survivors(candidates, capacity) }
 }
 
 // Whether it's one of these layouts, with its own score.

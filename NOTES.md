@@ -32,8 +32,6 @@ None.
 - A run of white space and characters with no key, such as digits, is typed as one space, or as
   nothing at either end of the writing. The run says how many characters had no key.
 - Invisible characters, such as a soft hyphen, are dropped.
-- Writing that isn't UTF-8, or has no letters, is refused with exit code 1. A wrong option or a file
-  that can't be read gives 2.
 - With no `--seed`, each run picks a new seed and prints it.
 - Generation 0 is shown with up to ten later generations, including the last.
 - A population has room for at least 2 layouts. Of those with the same score, only the oldest

@@ -1,92 +1,85 @@
 # keybreed
-Breeds a layout for an imaginary sixteen-key keyboard, to suit the way you write. It tries about
-8,000 layouts on your writing, draws the most comfortable, and shows its clumsiest words.
+Imagine a pocket keyboard with only sixteen keys, on which each key types one character when it's
+tapped and another when it's held. keybreed chooses which characters go where, to suit the way you
+write. It breeds about 8,000 layouts on your writing, draws the most comfortable one, and shows the
+words that are clumsiest to type on it.
 
-    stet build                     # writes the program to tmp/main
-    tmp/main                       # makes up a sample of about 100,000 letters
-    tmp/main SPEC.md               # reads a UTF-8 file, or standard input if it's -
-    tmp/main --generations 1000 --population 64
-    tmp/main --seed 1              # repeats a run; this one ends as follows
+## Try it
+Build the program with `stet build`, and go to it with `cd tmp`. Then put some of your own writing in
+a file. These two lines will do for now, though a few pages give a better layout.
 
+```sh
+cat > chat.txt <<'END'
+Back soon, Bob. My bus is six minutes away, at the stop.
+Can you bring the box of books? I'm in room 12.
+END
 ```
-The best of 8,032 layouts scores 534,953, against 1,131,334 in alphabetical order.
+
+Breed a layout for it, and save the winner in mine.keys. `--seed 1` makes your run the same as this one.
+
+```sh
+./main chat.txt --seed 1 --save mine.keys
+```
+
+It prints a table of its progress, and then the winner. A *score* says how awkward your writing is to
+type on a layout, so lower is better.
+
+```text
+The best of 8,032 layouts scores 352, against 787 in alphabetical order.
 
            index   middle  ring    little
          ┌───────┬───────┬───────┬───────┐
-     top │  U q  │  L p  │  D j  │  . '  │
+     top │  P l  │  E ?  │  . h  │  T g  │
          ├───────┼───────┼───────┼───────┤
-    home │  A s  │  ␣ n  │  T w  │  O m  │
+    home │  ␣ n  │  O u  │  S f  │  B x  │
          ├───────┼───────┼───────┼───────┤
-   lower │  E f  │  H c  │  R y  │  I ,  │
+   lower │  K '  │  I c  │  A y  │  M ,  │
          ├───────┼───────┼───────┼───────┤
-  bottom │  G ?  │  V -  │  K z  │  B x  │
+  bottom │  Q v  │  W -  │  R j  │  Z d  │
          └───────┴───────┴───────┴───────┘
 Tap a key for its left character, and hold it for its right one. ␣ is the space.
 
 clumsiest words  uses  penalty  per stroke  worst pair
-box                22       24         8.0  bo: the little finger moves 2 rows
-i'm                29       21         7.0  i': the little finger moves 2 rows
-again              57       27         5.4  ag: the index finger moves 2 rows
+at                  1        5         2.5  at: a jump of 2 rows
+room                1        8         2.0  ro: a jump of 2 rows
+bring               1        8         1.6  br: a jump of 2 rows
 …
 ```
 
-Writing that isn't UTF-8 is refused with exit code 1. So is writing that has a zero byte anywhere, as
-UTF-16 does, with the same message.
+Once you've learned that layout, you can improve it without having to learn a new one. This run
+starts from it, moves at most four characters, and leaves e, t, a and the space where they are.
 
-## Keeping a layout, and improving it
-    tmp/main --seed 1 --save mine.keys              # writes the winner to a layout file
-    tmp/main chat.txt --from mine.keys -g 0         # scores it on other writing
-    tmp/main chat.txt --from mine.keys --moves 2    # breeds from it, and moves at most 2 characters
-    tmp/main chat.txt --from mine.keys --pin eta_ --save mine.keys
+```sh
+./main chat.txt --seed 1 --from mine.keys --moves 4 --pin eta_ --save mine.keys
+```
 
-A layout file has a line for each row, top first, and four keys on each, index finger first. A key is
-its tapped character and then its held one, with `_` for the space. It may also be written with
-capitals, `␣`, extra spaces and tabs, blank lines, CRLF or no last newline.
+```text
+The best of 8,001 layouts scores 346, against 352 for your layout.
+…
+Moved 4 characters.
+g from top little hold to bottom little tap
+k from lower index tap to home index hold
+n from home index hold to lower index tap
+z from bottom little tap to top little hold
+```
 
-    uq lp dj .'
-    as _n tw om
-    ef hc ry i,
-    g? v- kz bx
+The improved layout is now in mine.keys.
 
-- **`--save FILE`** replaces only an empty file or a layout, and refuses any other before it reads the
-  writing. A path whose folder is missing, or is a file, is refused then too, and no folder is made. A
-  save that fails later still shows the winner. All of these give exit code 2.
-  - "Can't save" means that the run left the file as it was. If the winner did reach it, the run says
-    "saved, but the disk reported an error", and if it can't tell, that it "may have been replaced".
-  - If the file holds other bytes than when the run began, or has appeared since, it's left alone, and
-    the run says "can't save" and that it changed. One that was deleted is made again. A change in the
-    very instant of saving, even by another run, isn't caught.
-- **`--from FILE`** starts from your layout alone, which wins unless another scores strictly lower. A
-  character that the writing never uses only moves to make way for one that it does. Each move is
-  listed below the drawing, as in "b from bottom little tap to top ring tap". A file that isn't a
-  layout gives its first mistake and exit code 1, and one that can't be read gives 2.
-- **`--pin CHARS`** keeps those characters on their strokes. They're spelled as in a file. If no
-  writing is named, a value that's the name of an existing file is refused with exit code 2, since
-  that's what `--pin $PINS chat.txt` comes to when `$PINS` is empty. A folder doesn't count, so
-  `--pin .` works. Other slips, such as a swallowed `-` or a mistyped name, can't be told from real pins.
-- **`--moves N`** lets at most N characters move. It works with `--pin`, and both need `--from`.
+```sh
+cat mine.keys
+```
 
-## Starting afresh
-A run soon settles, so one long run does better with many beginnings.
-
-    tmp/main --seed 1 -g 100000                   # sticks at 526,655
-    tmp/main --seed 1 -g 100000 --restart 1000    # reaches 507,881
-
-**`--restart N`**, from 1 up, starts afresh after generations N, 2N, 3N and so on, but never after the
-last. The population is replaced by one that's made as generation 0 is: the alphabetical layout and
-newly shuffled ones, or with `--from`, your layout alone. `--pin` and `--moves` still go by your file.
-
-- The best layout so far is remembered, but never bred from again. The progress table shows its
-  score, and it wins unless a later one scores strictly lower.
-- A fresh start isn't a generation, so `-g` is still the total. The row for generation N is from
-  before the fresh start that follows it.
-- The run says how many times it started afresh, and counts each fresh start's layouts. So
-  `-g 10 -p 32 --restart 3` starts afresh 3 times and tries 448 layouts, or 324 with `--from`.
+```text
+pl e? .h tz
+_k ou sf bx
+n' ic ay m,
+qv w- rj gd
+```
 
 ## The keyboard and the score
-One hand works four rows of four keys, with a finger for each column. A key types one character
-when it's tapped and another when it's held. That makes 32 strokes, for the 26 letters, the space
-and `. , ' ? -`. A score is the sum of these charges, and lower is better.
+One hand works four rows of four keys, with a finger for each column. A tap or a hold of one key is a
+*stroke*, so there are 32 strokes, for the 26 letters, the space and `. , ' ? -`. A score is the sum
+of these charges over all of your writing.
 
 | Each stroke's effort | Charge |
 |-|-|
@@ -101,46 +94,72 @@ and `. , ' ? -`. A score is the sum of these charges, and lower is better.
 | The next finger is nearer the little one | 1 |
 | The keys are 1, 2 or 3 rows apart, whichever the fingers | 1, 4 or 8 |
 
-In each generation, the better layouts are likelier to be parents. A child takes one or two columns
-from one parent and the rest from the other, and then swaps two characters, keys, rows or columns.
-The best of the parents and children live on.
+## Options
+The writing is a UTF-8 file, or standard input if you name `-`. If you name none, the program makes up
+a sample of about 100,000 letters.
 
-With `--from`, a child's characters are sent back to their own strokes until it obeys the limits
-(src/origin.stet). Three children in four then come from a *scout*, a line of descent that keeps
-starting afresh from your layout, so that tight limits don't stall the breeding (src/scout.stet).
+| Option | What it does |
+|-|-|
+| `-g N`, `--generations N` | It breeds N generations, or 250 by default. |
+| `-p N`, `--population N` | It tries N layouts in each generation, or 32 by default. |
+| `-s N`, `--seed N` | It repeats the run that printed this seed. |
+| `--save FILE` | It writes the winner to a layout file. |
+| `--from FILE` | It starts from the layout in this file. With `-g 0`, it only scores that layout. |
+| `--pin CHARS` | It keeps these characters on their strokes. It needs `--from`. |
+| `--moves N` | It lets at most N characters move. It needs `--from`, and works with `--pin`. |
+| `--restart N` | It starts afresh after every N generations. |
+
+### Starting from your layout
+A layout file has a line for each row, top first, and four keys on each line, index finger first. A key
+is its tapped character and then its held one, with `_` for the space. If you write one by hand, it may
+also have capitals, `␣`, extra spaces and tabs, blank lines, CRLF or no last newline. `--pin` spells its
+characters in the same way.
+
+With `--from`, the run starts from your layout alone, and yours wins unless another scores strictly
+lower. A character that the writing never uses only moves to make way for one that it does use.
+
+If no writing is named, a `--pin` value that's the name of an existing file is refused, since that's
+what `--pin $PINS chat.txt` comes to when `$PINS` is empty. A folder doesn't count, so `--pin .` works.
+Other slips, such as a swallowed `-` or a mistyped name, can't be told from real pins.
+
+### Starting afresh
+A run soon settles, so a long one does better with many beginnings. On the made-up sample,
+`-s 1 -g 100000` sticks at a score of 526,655, and adding `--restart 1000` takes it to 507,881.
+
+`--restart N`, from 1 up, starts afresh after generations N, 2N, 3N and so on, but never after the last.
+The population is replaced by one that's made as generation 0 is. That has the alphabetical layout and
+newly shuffled ones, or with `--from`, your layout alone. `--pin` and `--moves` still go by your file.
+
+- The best layout so far is remembered, but never bred from again. The progress table shows its
+  score, and it wins unless a later one scores strictly lower.
+- A fresh start isn't a generation, so `-g` is still the total. The row for generation N is from
+  before the fresh start that follows it.
+- The run says how many times it started afresh, and counts each fresh start's layouts. So
+  `-g 10 -p 32 --restart 3` starts afresh 3 times and tries 448 layouts, or 324 with `--from`.
+
+## When something goes wrong
+The exit code is 1 if the writing isn't UTF-8, has a zero byte anywhere (as UTF-16 does) or has no
+letters. A zero byte gets the same message as bad UTF-8. The code is also 1 if the `--from` file isn't a
+layout, and the message then gives its first mistake. It's 2 for a wrong option, a file that can't be
+read, or any of these faults in saving.
+
+- `--save` replaces only an empty file or a layout, and refuses any other before it reads the writing.
+  A path whose folder is missing, or is a file, is refused then too, and no folder is made.
+- If the file holds other bytes than when the run began, or has appeared since, the run leaves it alone,
+  and says "can't save" and that it changed. One that was deleted is made again. A change in the very
+  instant of saving, even by another run, isn't caught.
+- A save that fails after the breeding still shows the winner. "Can't save" means that the run left the
+  file as it was. If the winner did reach the file, the run says that it "was saved, but the disk
+  reported an error", and if it can't tell, that it "may have been replaced".
 
 ## Limits
 - Breeding doesn't try every layout, so it can miss the best that's allowed. In trials with
   `--moves 6`, 27 runs in 60 reached the best known score in 250 generations, and 58 did in 2,000.
 - `…`, `ﬆ` and `´` have no key. So "wait…what" is scored as "wait what", and "don´t" as two words.
-- The population has no cap, and costs memory: about 140 bytes for each layout, or 200 with `--from`.
+- The population has no cap, and costs about 140 bytes of memory for each layout, or 200 with `--from`.
   One of billions runs until memory is gone.
 - On an x86-64 processor without AVX2, the scores are exact, but the scorer maps and compares a byte
   at a time.
-
-## How it's fast
-- **Reading.** The cores share the writing in pieces, and count how often each character follows each
-  other (src/writing.stet). The counts become a *digest*, a string of about 900 characters that has
-  each different pair of neighbors once, with the number of times to charge for it (src/digest.stet).
-- **Scoring.** Vector instructions map the digest to fingers and rows 64 characters at a time, compare
-  the neighbors and total their penalties (src/score.stet). So a layout takes about as long to score
-  on a book as on a page.
-- **Breeding.** Every child is crossed and scored in vectors (src/brood.stet), and only the few that
-  might live on are made into layouts. Once the population has settled, four cores score many
-  generations at once, each from its own place in the seed's random numbers (src/leaps.stet).
-- **Clumsy words.** Vector instructions pass over the words that ten others already beat
-  (src/shortlist.stet, src/windows.stet). For that the writing is kept, at two thirds of a byte for
-  each character.
-
-These were timed on four shared cores with AVX-512. With only AVX2, the second took 44 ms.
-
-| Run | Time | Memory |
-|-|-|-|
-| The made-up sample, with 8,032 layouts | 11 ms | 2.6 MB |
-| A million letters, with 160,032 layouts | 12 ms | 4.5 MB |
-| 80 million letters, with 8,032 layouts | 110 ms | 86 MB |
-
-With `--from`, every child is made, on one core, so 8,001 layouts take 16 ms and 640,001 take a second.
 
 ## What's proved, and what's tested
 The proofs are about calls that return, so they don't rule out a panic or an endless loop. The claims
@@ -214,3 +233,40 @@ Where the proofs stop, and what's only tested:
   maps, compares and totals in vectors with AVX2 and with AVX-512. It needs x86-64 Linux and objdump,
   and is skipped elsewhere. The other scripts only run the code for this machine's processor. Run them
   by `stet test --thorough --scripts`, since without `--thorough` they get a build with no vector code.
+
+## How it works
+src/main.stet has the course of a run, and is the place to start reading.
+
+In each generation, the better layouts are likelier to be parents. A child takes one or two columns
+from one parent and the rest from the other, and then swaps two characters, keys, rows or columns.
+The best of the parents and children live on.
+
+With `--from`, a child's characters are sent back to their own strokes until it obeys the limits
+(src/origin.stet). Three children in four then come from a *scout*, a line of descent that keeps
+starting afresh from your layout, so that tight limits don't stall the breeding (src/scout.stet).
+
+Four things make it fast.
+
+- **Reading.** The cores share the writing in pieces, and count how often each character follows each
+  other (src/reading.stet, src/writing.stet). The counts become a *digest*, a string of about 900
+  characters that has each different pair of neighbors once, with the number of times to charge for it
+  (src/digest.stet).
+- **Scoring.** Vector instructions map the digest to fingers and rows 64 characters at a time, compare
+  the neighbors and total their penalties (src/score.stet). So a layout takes about as long to score
+  on a book as on a page.
+- **Breeding.** Every child is crossed and scored in vectors (src/brood.stet), and only the few that
+  might live on are made into layouts. Once the population has settled, four cores score many
+  generations at once, each from its own place in the seed's random numbers (src/lookahead.stet).
+- **Clumsy words.** Vector instructions pass over the words that ten others already beat
+  (src/shortlist.stet, src/windows.stet). For that the writing is kept, at two thirds of a byte for
+  each character.
+
+These were timed on four shared cores with AVX-512. With only AVX2, the second took 44 ms.
+
+| Run | Time | Memory |
+|-|-|-|
+| The made-up sample, with 8,032 layouts | 11 ms | 2.6 MB |
+| A million letters, with 160,032 layouts | 12 ms | 4.5 MB |
+| 80 million letters, with 8,032 layouts | 110 ms | 86 MB |
+
+With `--from`, every child is made, on one core, so 8,001 layouts take 16 ms and 640,001 take a second.

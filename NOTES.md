@@ -30,7 +30,7 @@ None.
 - These are typed as `-`, and no others: `-` itself, the hyphens ‐ and ‑ (U+2010, U+2011), the figure,
   en and em dashes ‒ – — (U+2012 to U+2014), the minus − (U+2212) and the full-width － (U+FF0D).
 - A run of white space and characters with no key, such as digits, is typed as one space, or as
-  nothing at either end of the writing. The run says how many characters had no key.
+  nothing at either end of the writing.
 - Invisible characters, such as a soft hyphen, are dropped.
 - With no `--seed`, each run picks a new seed and prints it.
 - Generation 0 is shown with up to ten later generations, including the last.
@@ -44,10 +44,10 @@ None.
   with no penalty isn't listed, and a long one is shown by its first 24 characters.
 - A penalty per stroke is compared exactly, and shown to the nearest tenth. A half is rounded up.
 - A layout file's first mistake is the first that's met in reading it from left to right. Only too
-  few rows has no line. An accented letter, a byte-order mark or a CR with no LF is a mistake.
-- `--save` makes a file that's missing. It refuses a folder, a device, a pipe, a file of only white
-  space and a file that it can't read. It looks again after breeding, and the save fails if the file
-  has become one of those, or anything else that isn't a layout.
+  few rows has no line. An accented letter or a CR with no LF is a mistake.
+- `--save` refuses a folder, a device, a pipe, a file of only white space and a file that it can't
+  read. It looks again after breeding, and the save fails if the file has become one of those, or
+  anything else that isn't a layout.
 - A `--save` path that ends in a slash names a folder, so it's always refused. A link that leads into
   a missing folder only fails when the winner is saved.
 - Only the `--save` file's bytes say whether it has changed. So an edit that's undone doesn't count,

@@ -155,11 +155,26 @@ read, or any of these faults in saving.
 ## Limits
 - Breeding doesn't try every layout, so it can miss the best that's allowed. In trials with
   `--moves 6`, 27 runs in 60 reached the best known score in 250 generations, and 58 did in 2,000.
-- `…`, `ﬆ` and `´` have no key. So "wait…what" is scored as "wait what", and "don´t" as two words.
+- Too small a `--restart` does harm, so leave each start a few hundred generations. With
+  `-s 1 -g 100000`, an N of 50 scores 537,303, which is worse than no fresh starts, and 250 scores 508,961.
+- A run that's stopped during breeding, by Ctrl-C or a closed output, saves nothing. To get its winner,
+  run it again with the seed that it printed.
+- `--save` replaces even a better layout, without a word. If you name the same file for `--from`, the
+  winner can't score worse than it on that run's writing.
+- Markup is scored as writing, so give it plain prose. Links and HTML put "https" and "nbsp" among the
+  clumsiest words, and a ruled line counts as that many strokes of `-`.
+- Some characters that you might expect to have a key don't, and are typed as spaces. They include
+  styled letters such as 𝐛𝐨𝐥𝐝, raised and circled ones, and `þ ɽ ɦ º ª Ⅳ ﬅ ﬆ … ´`. So "Þetta" is scored
+  as "etta", "wait…what" as "wait what", and "don´t" as two words. The run says how many it met.
+- A layout file with a byte-order mark, which some Windows editors add, is refused. The message from
+  `--from` names the mark, but that from `--save` doesn't.
+- Writing with no white space takes several times its size in memory, as much as 940 MB for 90 MB. A
+  layout file is read whole, so a huge file that's given to `--from` or `--save` by mistake fills as
+  much memory before it's refused.
 - The population has no cap, and costs about 140 bytes of memory for each layout, or 200 with `--from`.
   One of billions runs until memory is gone.
 - On an x86-64 processor without AVX2, the scores are exact, but the scorer maps and compares a byte
-  at a time.
+  at a time. That was only tried by simulating an older processor.
 
 ## What's proved, and what's tested
 The proofs are about calls that return, so they don't rule out a panic or an endless loop. The claims

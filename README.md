@@ -165,7 +165,8 @@ read, or any of these faults in saving.
   clumsiest words, and a ruled line counts as that many strokes of `-`.
 - Some characters that you might expect to have a key don't, and are typed as spaces. They include
   styled letters such as 𝐛𝐨𝐥𝐝, raised and circled ones, and `þ ɽ ɦ º ª Ⅳ ﬅ ﬆ … ´`. So "Þetta" is scored
-  as "etta", "wait…what" as "wait what", and "don´t" as two words. The run says how many it met.
+  as "etta", "wait…what" as "wait what", and "don´t" as two words. The run says how many
+  characters had no key.
 - A layout file with a byte-order mark, which some Windows editors add, is refused. The message from
   `--from` names the mark, but that from `--save` doesn't.
 - Writing with no white space takes several times its size in memory, as much as 940 MB for 90 MB. A
@@ -174,80 +175,66 @@ read, or any of these faults in saving.
 - The population has no cap, and costs about 140 bytes of memory for each layout, or 200 with `--from`.
   One of billions runs until memory is gone.
 - On an x86-64 processor without AVX2, the scores are exact, but the scorer maps and compares a byte
-  at a time. That was only tried by simulating an older processor.
+  at a time. No real processor of that kind has been tried.
 
-## What's proved, and what's tested
-The proofs are about calls that return, so they don't rule out a panic or an endless loop. The claims
-are beside the code, and their lemmas are in src/proofs/.
+## What's proved, and what's only tested
+What's proved holds for every input, while what's only tested holds for the cases that were tried.
+The proofs cover calls that return, so they don't rule out a crash or an endless loop. They start once
+your options and layout have been read.
 
-Proved:
-- **Layouts.** Each character has exactly one stroke, and each stroke types exactly one character.
-- **Scores.** For any layout and any writing, the score is exactly what you'd get by counting stroke
-  by stroke, however long the writing is.
-- **Breeding.** The best layout so far never gets worse from one generation to the next, even across a
-  fresh start. Without `--from`, it's never worse than alphabetical order. Each layout in the
-  population is kept with its own score, and no two have the same score.
-- **Fresh starts.** There's one after generations N, 2N, 3N and so on, except after the run's last
-  generation, and there are no others. A fresh population owes nothing to the earlier layouts, and
-  with `--from` it's your layout alone. The winner is as good as the best of every population that
-  was replaced.
-- **Counts.** The count of fresh starts is exact. The count of layouts is `-p` for each generation
-  after 0, plus `-p` for generation 0 and for each fresh start, or 1 for those with `--from`.
-- **Screening children.** Without `--from`, a child is scored before it's made into a layout, and that
-  score is exact. It passes just when it would earn a place in the population as it stands, so one
-  that beats the population's best always passes.
-- **Reading.** Each piece of the writing is accepted just when it's UTF-8 and has no zero byte. Capitals
-  are typed as small letters, and invisible characters and combining accents are dropped. A run of white
-  space and characters with no key is one space, or nothing at either end. Those with no key are counted
-  exactly, once any ligature is split. The pieces end after white space, which changes none of that.
-- **Clumsy words.** They're picked from a shortlist, which has only words of your writing. A word is on
-  it with all its uses, unless it has no penalty or ten others on it have more penalty per stroke.
-- **The winner.** The best layout of the run is the one that's handed over to be drawn and to have its
-  clumsiest words found, and it was bred on the writing that was read. The scores that are handed to
-  the progress table never rise, and the last is the winner's.
-- **Your layout.** In the winner, and in every layout that lives on, no pinned character has moved, and
-  no more have moved than you allowed. One that the writing never uses has moved only if a used one
-  took its stroke. The winner is your layout, or else scores strictly lower.
-- **Saving.** What's saved is the winner, in exactly the form above. That text is always accepted as a
-  layout, and reads back as the very same one. The file is only written if a last check finds it missing,
-  or with the bytes that it had at the first check, which comes before your layout is read.
+**Layouts and scores**
+- It's proved that each character has exactly one stroke, and that a score is exactly the
+  stroke-by-stroke count, for any layout and any writing.
+- It's only tested that the charges are those in the tables above, and that the scorer uses vector
+  instructions.
 
-Where the proofs stop, and what's only tested:
-- **What you ask for.** The proofs start from the options and your layout once they've been read. That
-  the right files are opened, which characters `--pin` names, refusing a `--pin` that names a file, and
-  the exit codes are only tested.
-- **What's printed.** The drawing, the list of moves, every printed number, and picking and ordering
-  the ten words from the shortlist. test/recount.py reads the drawing from the built program, and
-  works them out again. It also checks which characters make up a word, which the proof takes as given.
-- **The charges.** The proof takes them from src/comfort.stet and src/keyboard.stet, as the scorer
-  does. Tests compare them with two separate counts that are written from the tables above.
-- **Characters beyond ASCII.** The proof takes Stet's word for which plain characters they stand for,
-  and for which are invisible or accents. Accented letters and ligatures are tested by example,
-  combining accents by the block, and what's typed as `'` and `-` on all of Unicode.
-- **The input.** That all of your writing is read, once and in order, and that a failed read stops the
-  run. Also counting the letters, finding which characters are never used, and making up the sample.
-- **Layout files.** The looser spellings, the mistakes, and that `--save` does write a file, whole or
-  not at all. It's proved that a file is checked before it's replaced, but the check is only tested.
-  So are refusing a missing folder, and making a deleted file again.
-- **Failed saves.** That the message is true of the file. The tests fail each call of a save in turn.
-  test/failing_disk.py fails the built program's syncs. It needs strace, and is skipped without it.
-- **Whole generations.** That as many layouts are tried as the count says, that a child who passes
-  screening joins the population, even as its new best, and which layouts drop out. Also that scoring
-  many generations at once skips only those that change nothing. The tests compare these with making
-  and sorting every child. With `--from`, screening is only tested by the results. The proof that the
-  best never gets worse rests on none of this.
-- **Runs with `--restart`.** That a fresh start has the very layouts that generation 0 would with the
-  same random numbers, and that nothing changes before the first. The tests compare whole runs with
-  plain ones that make each start from nothing, and test/recount.py checks the rows and the counts.
-- **Finding better layouts.** No proof says that breeding improves on anything. test/recount.py checks
-  that it does, and compares 20 runs under `--pin` and `--moves` with a search of every allowed layout.
-  test/own_layout.py checks all that three more print.
-- **Seeds.** That a seed repeats a run. test/same_answers.py also checks that eight seeded runs print
-  what they did before the program was tuned.
-- **Vector instructions.** test/vectors.py reads the built scorer's machine code, and checks that it
-  maps, compares and totals in vectors with AVX2 and with AVX-512. It needs x86-64 Linux and objdump,
-  and is skipped elsewhere. The other scripts only run the code for this machine's processor. Run them
-  by `stet test --thorough --scripts`, since without `--thorough` they get a build with no vector code.
+**Reading your writing**
+- It's proved that each piece is accepted just when it's UTF-8 with no zero byte. It's then typed by the
+  rules for capitals, accents, gaps and invisible characters in src/typing.stet, wherever it was cut,
+  and the characters with no key are counted exactly.
+- It's only tested that all of it is read, once and in order, and that a failed read stops the run. So
+  are counting the letters, finding the unused characters and making up the sample. Beyond ASCII, the
+  proof takes Stet's word for what each character stands for, and that's only tested too.
+
+**Breeding**
+- It's proved that the best layout never gets worse, even across a fresh start, and that each layout is
+  kept with its own score. Without `--from`, the best is never worse than alphabetical order, and a
+  child passes screening just when it would earn a place in the population.
+- It's proved that fresh starts come just when you asked and owe nothing to earlier layouts, that their
+  count is exact, and that the count of layouts is what your options add up to.
+- It's only tested that breeding improves on anything, that a seed repeats a run, and that as many
+  layouts are tried as are counted. So are which layouts join and leave the population (even a new
+  best), screening with `--from`, and that looking ahead skips only generations that change nothing.
+- It's only tested that a fresh start is made just as generation 0 is, and that `--restart` changes
+  nothing before the first one.
+
+**Starting from your layout**
+- It's proved that no pinned character moves, that no more move than you allowed, and that an unused
+  one only makes way for a used one. The winner is your layout, or else scores strictly lower.
+- It's only tested that the right files are opened, which characters `--pin` names, and that a `--pin`
+  that names a file is refused.
+
+**What's printed**
+- It's proved that the run's best layout, bred on the writing that was read, is the one that's handed
+  over to be drawn and to have its words judged. The scores that are handed to the progress table never
+  rise, and the last is the winner's.
+- It's proved that each word of your writing is on a shortlist with all its uses, unless it has no
+  penalty or ten others on the list are clumsier. The list has no other words.
+- The printing itself is only tested: the drawing, the list of moves, every number and the exit codes.
+  So are which characters make up a word, and picking and ordering the ten words from the shortlist.
+
+**Saving**
+- It's proved that what's saved is the winner, and reads back as the very same layout. The file is only
+  written if a last check finds it missing, or with the bytes that it had before your layout was read.
+- That check itself is only tested. So are that the file does get written, whole or not at all, that a
+  failed save's message is true, and what happens with a missing folder or a deleted file. A layout
+  file's looser spellings and its mistakes are only tested too.
+
+`stet prove --thorough` checks the proofs. The claims are beside the code, and their lemmas are in
+src/proofs/. `stet test --thorough --scripts` runs the tests, and needs `--thorough` to build the vector
+code. The scripts only run the code for your own processor, though test/vectors.py also reads that for
+AVX2 and AVX-512. It's skipped without x86-64 Linux and objdump, as test/failing_disk.py is without
+strace.
 
 ## How it works
 src/main.stet has the course of a run, and is the place to start reading.

@@ -150,6 +150,7 @@ pub fn Population.advance_by(edit self, generations: Size, edit rng: Rng) {
 
   var left = generations
   while left > 0 {
+    // A generation that's skipped counts just as one that's bred does.
     invariant @tried_count == old @tried_count + (generations - left) * @size()
 
     if edit @scheme is :unlimited(lookahead) {

@@ -199,7 +199,7 @@ your options and layout have been read.
 **Breeding**
 - It's proved that the best layout never gets worse, even across a fresh start, and that each layout is
   kept with its own score. Without `--from`, the best is never worse than alphabetical order, and a
-  child passes screening just when it would earn a place in the population.
+  child passes screening just when it would earn a place in the population as it stands.
 - It's proved that fresh starts come just when you asked and owe nothing to earlier layouts, that their
   count is exact, and that the count of layouts is what your options add up to.
 - It's only tested that breeding improves on anything, that a seed repeats a run, and that as many
